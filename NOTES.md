@@ -1,0 +1,16 @@
+# Notes
+
+## Open questions about the spec
+- **May the round leave later, to save waiting?** Taken as no. It leaves at the given time, and waiting uses up the allowance.
+- **Must a visit end by closing time, or only begin by then?** Taken as end. For a last admission, add the visit's length to the closing time.
+- **Is a travel cost a time?** Taken as yes, since it shares one allowance with the visits.
+- **What is an omitted stop's extra time?** Taken as how much later the round would end with that stop inserted at its best position, and the others kept in order. Opening hours may rule out every position, so each omitted stop also gets its plain detour, which ignores them.
+
+## Rules that must always hold
+1. My round ends within my allowance.
+2. I can follow the timetable: it leaves time for each journey and visit, and never has me visit a stop that's closed.
+3. Every stop that I marked as required is in the round, or I'm told that there's no round.
+4. No stop is visited twice, and each reward counts exactly once.
+5. No stop with a positive reward is left out if it could simply be inserted somewhere.
+6. Every stop that's left out is listed, with the least extra time that inserting it would need.
+7. In a small case, no other round earns more.
