@@ -3,6 +3,7 @@
 pub module
 
 import ./planner/problem as problems
+import ./planner/timetable
 
 pub const max_time = problems.max_time
 
@@ -13,3 +14,4 @@ pub type Finish = problems.Finish
 pub type Travel = problems.Travel
 pub type Problem = problems.Problem
 pub type Invalid = problems.Invalid
+pub type Visit = timetable.Visit

@@ -1,0 +1,71 @@
+// The terms in which the planner's claims are written. None of this is compiled.
+//
+// An order is a list of stops' indexes, in the order of their visits.
+
+import ./problem { Problem, Time }
+import ./timetable { Progress, Visit }
+
+// A term needs a value for every input. `validate` refuses the places for which this one is 0.
+pub spec fn journey(problem: Problem, from: Int, to: Int) -> Time {
+  row = problem.travel.rows.get(from) else return 0
+  row.get(to) else 0
+}
+
+pub spec fn journey_to_finish(problem: Problem, from: Int) -> Time {
+  match problem.finish {
+    :at_start => journey(problem, from, problem.start)
+    :at_place(place) => journey(problem, from, place)
+    :at_last_stop => 0
+  }
+}
+
+// The progress after one more visit, made as early as it can be, or none if the stop is closed.
+pub spec fn after_visit(problem: Problem, before: Progress?, index: Size) -> Progress? {
+  from = try before
+  stop = try problem.stops.get(index)
+  time = try stop.earliest_end(from.time + journey(problem, from.place, stop.place))
+  Progress { place: stop.place, time }
+}
+
+pub spec fn after_order(problem: Problem, order: [Size]) -> Progress? {
+  if order.size == 0 {
+    return Progress { place: problem.start, time: problem.departure }
+  }
+
+  after_visit(problem, after_order(problem, order[..order.size - 1]), order[order.size - 1])
+}
+
+// The soonest that a round in this order can end, or none if it can't keep the opening hours.
+pub spec fn finish_time(problem: Problem, order: [Size]) -> Int? {
+  last = try after_order(problem, order)
+  last.time + journey_to_finish(problem, last.place)
+}
+
+// Whether someone could follow this timetable. It says nothing of how one is worked out.
+pub spec fn can_be_followed(problem: Problem, visits: [Visit], finishes: Int) -> Bool {
+  (every i in 0..visits.size {
+    can_be_made(problem, left_from(problem, visits, i), visits[i])
+  })
+    and finishes
+      == left_from(problem, visits, visits.size).time
+        + journey_to_finish(problem, left_from(problem, visits, visits.size).place)
+}
+
+// Where and when the journey to the visit at this position begins.
+pub spec fn left_from(problem: Problem, visits: [Visit], position: Int) -> Progress {
+  match visits.get(position - 1) {
+    some(visit) => Progress { place: visit.place, time: visit.leaves }
+    none => Progress { place: problem.start, time: problem.departure }
+  }
+}
+
+pub spec fn can_be_made(problem: Problem, from: Progress, visit: Visit) -> Bool {
+  problem.stops.get(visit.stop) is some(stop)
+    and visit.place == stop.place
+    and visit.arrives == from.time + journey(problem, from.place, stop.place)
+    and visit.arrives <= visit.begins
+    and visit.leaves == visit.begins + stop.visit_length
+    and any window in stop.hours {
+      window.opens <= visit.begins and visit.leaves <= window.closes
+    }
+}
