@@ -2,6 +2,7 @@
 
 pub module
 
+import ./planner/omission
 import ./planner/problem as problems
 import ./planner/timetable
 
@@ -15,3 +16,5 @@ pub type Travel = problems.Travel
 pub type Problem = problems.Problem
 pub type Invalid = problems.Invalid
 pub type Visit = timetable.Visit
+pub type Omission = omission.Omission
+pub type Insertion = omission.Insertion

@@ -2,6 +2,7 @@
 //
 // An order is a list of stops' indexes, in the order of their visits.
 
+import ./omission { Insertion }
 import ./problem { Problem, Time }
 import ./timetable { Progress, Visit }
 
@@ -67,5 +68,31 @@ pub spec fn can_be_made(problem: Problem, from: Progress, visit: Visit) -> Bool 
     and visit.leaves == visit.begins + stop.visit_length
     and any window in stop.hours {
       window.opens <= visit.begins and visit.leaves <= window.closes
+    }
+}
+
+pub spec fn inserted(order: [Size], position: Int, stop: Size) -> [Size] {
+  if 0 <= position <= order.size { order[..position] + [stop] + order[position..] } else { order }
+}
+
+// Whether this insertion of the stop ends the round soonest, and has the right times. It may only
+// be none if no position keeps the opening hours.
+pub spec fn is_best_insertion(
+  problem: Problem,
+  order: [Size],
+  finishes: Int,
+  stop: Size,
+  insertion: Insertion?,
+) -> Bool {
+  (every position in 0..=order.size {
+    if finish_time(problem, inserted(order, position, stop)) is some(time) {
+      insertion is some(best) and finishes + best.extra_time <= time
+    }
+  })
+    and if insertion is some(best) {
+      best.position <= order.size
+        and finish_time(problem, inserted(order, best.position, stop)) is some(time)
+        and best.extra_time == time - finishes
+        and best.overrun == max(time - problem.departure - problem.allowance, 0)
     }
 }

@@ -1,0 +1,159 @@
+// Works out what it would take to add one more stop to a round, with the others kept in order.
+
+import ./problem { Problem }
+import ./rules
+import ./timetable { Progress, set_out }
+
+// A stop that isn't in the round.
+pub data Omission {
+  stop: Size,
+  // The least time that it would add in travel and in its visit, if opening hours were ignored.
+  detour: Int,
+  // Its best position. This is none if it would miss its own or another stop's opening hours
+  // wherever it went, so that no allowance would make room for it.
+  insertion: Insertion?,
+}
+
+pub data Insertion {
+  // The number of visits that would come before it.
+  position: Size,
+  // How much later the round would end. Time that's now spent waiting can absorb some of a detour.
+  extra_time: Int,
+  // How much more allowance that would need, or 0 if it fits.
+  overrun: Int,
+}
+
+// A round that has had the stop inserted, and how far it has got.
+data Trial { position: Size, progress: Progress }
+
+// `finishes` is when the round ends without the stop.
+internal fn Omission.of(problem: Problem, order: [Size], finishes: Int, stop: Size) -> Omission {
+  claim result.stop == stop
+  claim rules.is_best_insertion(problem, order, finishes, stop, result.insertion)
+
+  detour = least_detour(problem, order, stop)
+  (position, time) = soonest_finish(problem, order, stop)
+    else return Omission { stop, detour, insertion: none }
+
+  overrun = max(time - problem.deadline(), 0)
+  Omission { stop, detour, insertion: Insertion { position, extra_time: time - finishes, overrun } }
+}
+
+fn least_detour(problem: Problem, order: [Size], index: Size) -> Int {
+  stop = problem.stops[index]
+  travel = problem.travel
+  var from = problem.start, least = Int.max_value()
+  for next in order {
+    to = problem.stops[next].place
+    via_stop = travel.time(from, stop.place) + travel.time(stop.place, to)
+    least = min(least, via_stop - travel.time(from, to))
+    from = to
+  }
+
+  via_stop = travel.time(from, stop.place) + problem.last_leg(stop.place)
+  min(least, via_stop - problem.last_leg(from)) + stop.visit_length
+}
+
+// The position for a stop that ends the round soonest, and the time at which it then ends.
+fn soonest_finish(problem: Problem, order: [Size], stop: Size) -> (Size, Int)? {
+  claim if result is some((position, time)) {
+    position <= order.size
+      and rules.finish_time(problem, rules.inserted(order, position, stop)) == time
+  }
+
+  claim every position in 0..=order.size {
+    if rules.finish_time(problem, rules.inserted(order, position, stop)) is some(time) {
+      result is some((_, soonest)) and soonest <= time
+    }
+  }
+
+  // One pass tries every position. Of two trials that have left the same stop, the later one can
+  // never overtake the other, so only the leader has to be followed.
+  var unchanged: Progress? = set_out(problem), leader: Trial? = none
+  for done, next in order {
+    invariant unchanged == rules.after_order(problem, order[..done])
+    invariant if leader is some(trial) {
+      trial.position < done
+        and after_trial(problem, order, stop, trial.position, done) == trial.progress
+    }
+
+    invariant every position in 0..done {
+      if after_trial(problem, order, stop, position, done) is some(other) {
+        leader is some(trial)
+          and trial.progress.place == other.place
+          and trial.progress.time <= other.time
+      }
+    }
+
+    prove every position in 0..=done {
+      after_trial(problem, order, stop, position, done + 1)
+        == rules.after_visit(problem, after_trial(problem, order, stop, position, done), next)
+    } by {
+      trial_goes_on(problem, order, stop, position, done)
+    }
+
+    proof trial_begins(problem, order, stop, done)
+    newcomer = begin_trial(problem, unchanged, stop, done)
+    leader = earlier(advance(problem, leader, next), advance(problem, newcomer, next))
+    unchanged = unchanged?.visit(problem, next)
+  }
+
+  proof trial_begins(problem, order, stop, order.size)
+  prove every position in 0..=order.size {
+    after_trial(problem, order, stop, position, order.size)
+      == rules.after_order(problem, rules.inserted(order, position, stop))
+  }
+
+  // A trial with the stop at the very end leaves from a different place, so it's compared by
+  // finish.
+  inside = leader.map(trial => (trial.position, trial.progress.finish(problem)))
+  last = begin_trial(problem, unchanged, stop, order.size) else return inside
+  finishes = last.progress.finish(problem)
+  if inside is some((_, time)) and time <= finishes { inside } else { (last.position, finishes) }
+}
+
+fn begin_trial(problem: Problem, before: Progress?, stop: Size, position: Size) -> Trial? {
+  Trial { position, progress: try before?.visit(problem, stop) }
+}
+
+fn advance(problem: Problem, trial: Trial?, stop: Size) -> Trial? {
+  before = try trial
+  Trial { ..before, progress: try before.progress.visit(problem, stop) }
+}
+
+fn earlier(first: Trial?, second: Trial?) -> Trial? {
+  a = first else return second
+  b = second else return first
+  if a.progress.time <= b.progress.time { first } else { second }
+}
+
+// The progress after the first `done` stops of an order, with one more stop inserted among them.
+spec fn after_trial(
+  problem: Problem,
+  order: [Size],
+  stop: Size,
+  position: Int,
+  done: Int,
+) -> Progress? {
+  opaque
+
+  if not 0 <= done <= order.size { return none }
+  rules.after_order(problem, rules.inserted(order[..done], position, stop))
+}
+
+proof fn trial_begins(problem: Problem, order: [Size], stop: Size, done: Int) {
+  require 0 <= done <= order.size
+  claim after_trial(problem, order, stop, done, done)
+    == rules.after_visit(problem, rules.after_order(problem, order[..done]), stop)
+
+  prove rules.inserted(order[..done], done, stop)[..done] == order[..done]
+}
+
+proof fn trial_goes_on(problem: Problem, order: [Size], stop: Size, position: Int, done: Int) {
+  require 0 <= position <= done < order.size
+  claim after_trial(problem, order, stop, position, done + 1)
+    == rules.after_visit(problem, after_trial(problem, order, stop, position, done), order[done])
+
+  prove rules.inserted(order[..done + 1], position, stop)[..done + 1]
+    == rules.inserted(order[..done], position, stop)
+}
