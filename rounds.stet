@@ -4,6 +4,7 @@ pub module
 
 import ./planner/omission
 import ./planner/problem as problems
+import ./planner/round
 import ./planner/timetable
 
 pub const max_time = problems.max_time
@@ -18,3 +19,4 @@ pub type Invalid = problems.Invalid
 pub type Visit = timetable.Visit
 pub type Omission = omission.Omission
 pub type Insertion = omission.Insertion
+pub type Round = round.Round

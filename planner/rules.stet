@@ -2,9 +2,69 @@
 //
 // An order is a list of stops' indexes, in the order of their visits.
 
-import ./omission { Insertion }
+import ./omission { Insertion, Omission }
 import ./problem { Problem, Time }
+import ./round { Round }
 import ./timetable { Progress, Visit }
+
+// Rules 1 to 6 of NOTES.md, in the same order.
+pub spec fn all_hold(problem: Problem, round: Round) -> Bool {
+  round.finishes <= problem.departure + problem.allowance
+    and can_be_followed(problem, round.visits, round.finishes)
+    and has_required_stops(problem, order_of(round))
+    and counts_each_reward_once(problem, order_of(round), round.reward)
+    and leaves_no_room(problem, order_of(round))
+    and explains_omissions(problem, order_of(round), round.finishes, round.omitted)
+}
+
+pub spec fn order_of(round: Round) -> [Size] { round.visits.map(visit => visit.stop) }
+
+pub spec fn has_required_stops(problem: Problem, order: [Size]) -> Bool {
+  every index, stop in problem.stops {
+    if stop.is_required { order.has(index) }
+  }
+}
+
+pub spec fn has_no_repeats(order: [Size]) -> Bool {
+  every j in 0..order.size {
+    every i in 0..j { order[i] != order[j] }
+  }
+}
+
+pub spec fn counts_each_reward_once(problem: Problem, order: [Size], reward: Int) -> Bool {
+  has_no_repeats(order) and reward == order.sum(index => problem.stops.get(index)?.reward else 0)
+}
+
+// Wherever a rewarding stop is inserted, it breaks the opening hours or the allowance.
+pub spec fn leaves_no_room(problem: Problem, order: [Size]) -> Bool {
+  every index, stop in problem.stops {
+    if stop.reward > 0 and not order.has(index) {
+      every position in 0..=order.size {
+        if finish_time(problem, inserted(order, position, index)) is some(time) {
+          time > problem.departure + problem.allowance
+        }
+      }
+    }
+  }
+}
+
+// The omissions are just the stops that aren't visited, each once and with its best insertion.
+pub spec fn explains_omissions(
+  problem: Problem,
+  order: [Size],
+  finishes: Int,
+  omitted: [Omission],
+) -> Bool {
+  (every index in 0..problem.stops.size {
+    order.has(index) or any omission in omitted { omission.stop == index }
+  })
+    and (every i in 1..omitted.size { omitted[i - 1].stop < omitted[i].stop })
+    and every omission in omitted {
+      omission.stop < problem.stops.size
+        and not order.has(omission.stop)
+        and is_best_insertion(problem, order, finishes, omission.stop, omission.insertion)
+    }
+}
 
 // A term needs a value for every input. `validate` refuses the places for which this one is 0.
 pub spec fn journey(problem: Problem, from: Int, to: Int) -> Time {

@@ -1,0 +1,87 @@
+// Turns the order that a solver proposes into a finished round. Every round is made here, so the
+// solvers need no proofs of their own.
+
+import ./omission { Omission }
+import ./problem { Problem, Time }
+import ./rules
+import ./timetable { Timetable, Visit }
+
+pub data Round {
+  visits: List<Visit>,
+  // The time on the clock at the end of the round.
+  finishes: Time,
+  reward: Int,
+  // The other stops, in the order of the problem's list.
+  omitted: List<Omission>,
+  // Whether it was solved exactly. If not, a better round may exist.
+  is_exact: Bool,
+}
+
+// Inserts any rewarding stop that still fits. It panics if the proposal breaks a rule.
+internal fn complete(problem: Problem, proposal: [Size], is_exact: Bool) -> Round {
+  claim rules.all_hold(problem, result)
+  claim result.is_exact == is_exact
+
+  if not has_right_stops(problem, proposal) {
+    panic("a solver repeated a stop or missed a required one")
+  }
+
+  var order = copy proposal
+  loop {
+    invariant rules.has_no_repeats(order) and rules.has_required_stops(problem, order)
+
+    timetable = Timetable.of(problem, order) else panic("a solver broke the opening hours")
+    finishes = timetable.finishes
+    if finishes > problem.deadline() { panic("a solver overran the allowance") }
+    omitted = omissions(problem, order, finishes)
+    if first_to_insert(problem, omitted) is some((stop, position)) {
+      order.insert(position, stop)
+    } else {
+      reward = order.sum(index => problem.stops[index].reward)
+      prove rules.leaves_no_room(problem, order)
+      prove rules.counts_each_reward_once(problem, order, reward)
+      return Round { visits: timetable.visits, finishes, reward, omitted, is_exact }
+    }
+  }
+}
+
+fn has_right_stops(problem: Problem, order: [Size]) -> Bool {
+  claim result == (rules.has_no_repeats(order) and rules.has_required_stops(problem, order))
+
+  (every position, index in order { not order[..position].has(index) })
+    and every index, stop in problem.stops { not stop.is_required or order.has(index) }
+}
+
+fn omissions(problem: Problem, order: [Size], finishes: Int) -> List<Omission> {
+  claim rules.explains_omissions(problem, order, finishes, result)
+
+  var omitted = List<Omission>()
+  for stop in 0..problem.stops.size {
+    invariant every index in 0..stop {
+      order.has(index) or any omission in omitted { omission.stop == index }
+    }
+
+    invariant every i in 1..omitted.size { omitted[i - 1].stop < omitted[i].stop }
+    invariant every omission in omitted {
+      omission.stop < stop
+        and not order.has(omission.stop)
+        and rules.is_best_insertion(problem, order, finishes, omission.stop, omission.insertion)
+    }
+
+    if not order.has(stop) { omitted.push(Omission.of(problem, order, finishes, stop)) }
+  }
+
+  omitted
+}
+
+// A rewarding stop that fits, and its position.
+fn first_to_insert(problem: Problem, omitted: [Omission]) -> (Size, Size)? {
+  for omission in omitted {
+    insertion = omission.insertion else continue
+    if insertion.overrun == 0 and problem.stops[omission.stop].reward > 0 {
+      return (omission.stop, insertion.position)
+    }
+  }
+
+  none
+}
