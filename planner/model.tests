@@ -1,0 +1,89 @@
+// A slow and plain reading of the spec, which calls none of the planner's code, and small problems
+// to try it on.
+
+import random
+import ./problem { Finish, Problem, Stop, Travel, Window }
+
+pub data Outcome { reward: Int, finishes: Int }
+
+// When a round in this order ends, if it keeps the opening hours.
+pub fn finish_time(problem: Problem, order: [Size]) -> Int? {
+  var clock: Int = problem.departure, place = problem.start
+  for index in order {
+    stop = problem.stops[index]
+    clock += problem.travel.rows[place][stop.place]
+    while not stop.hours.any(w => w.opens <= clock and clock + stop.visit_length <= w.closes) {
+      clock = try stop.hours.map(w => w.opens).filter(opens => opens > clock).min()
+    }
+
+    clock += stop.visit_length
+    place = stop.place
+  }
+
+  match problem.finish {
+    :at_start => clock + problem.travel.rows[place][problem.start]
+    :at_place(end) => clock + problem.travel.rows[place][end]
+    :at_last_stop => clock
+  }
+}
+
+// What an order earns and when it ends, or none if it isn't a valid round.
+pub fn outcome(problem: Problem, order: [Size]) -> Outcome? {
+  finishes = try finish_time(problem, order)
+  if finishes - problem.departure > problem.allowance { return none }
+  var reward = 0
+  for index, stop in problem.stops {
+    visits = order.count(visited => visited == index)
+    if visits > 1 or (visits == 0 and stop.is_required) { return none }
+    reward += visits * stop.reward
+  }
+
+  Outcome { reward, finishes }
+}
+
+// Tries every order that begins with `prefix`.
+pub fn best_outcome(problem: Problem, prefix: [Size] = []) -> Outcome? {
+  var outcomes = [outcome(problem, prefix)].filter_map(found => found)
+  for stop in 0..problem.stops.size {
+    if not prefix.has(stop) and best_outcome(problem, prefix + [stop]) is some(found) {
+      outcomes.push(found)
+    }
+  }
+
+  outcomes.max_by(found => (found.reward, -found.finishes))
+}
+
+// Small numbers make ties and exact fits common. Travel is lopsided, and full of shortcuts.
+pub fn odd_problem(seed: Int, stop_count: Size) -> Problem {
+  var rng = random.new(seed)
+  place_count = rng.between(1, stop_count + 2)
+  stops = List.filled_by(stop_count, _ => odd_stop(edit rng, place_count, stop_count))
+  rows = List.filled_by(place_count, _ => List.filled_by(place_count, _ => rng.below(12)))
+  finishes: List<Finish> = [:at_start, :at_last_stop, :at_place(rng.below(place_count))]
+  Problem {
+    stops,
+    travel: Travel.of(rows),
+    allowance: rng.below(60),
+    departure: rng.below(10),
+    start: rng.below(place_count),
+    finish: finishes[rng.below(3)],
+  }
+}
+
+fn odd_stop(edit rng: random.Rng, place_count: Int, stop_count: Int) -> Stop {
+  var stop = Stop {
+    place: rng.below(place_count),
+    reward: rng.between(-2, 7),
+    visit_length: rng.below(5),
+    is_required: rng.below(stop_count + 1) == 0,
+  }
+
+  if rng.chance(0.6) {
+    stop.hours = List.filled_by(rng.below(4), _ => {
+      opens = rng.below(45)
+      Window { opens, closes: opens + rng.below(16) }
+    })
+  }
+
+  stop
+}
