@@ -1,0 +1,105 @@
+// The search's working copy of a round. It keeps the opening hours and the allowance, though it may
+// lack a required stop, and it can test an insertion without timing the rest of the round again.
+
+import ./problem { Problem, Stop }
+import ./timetable { Progress, set_out }
+
+internal type Route {
+  pub readonly order: List<Size>,
+  // The journey to each visit, and then the one to the finish.
+  pub readonly legs: List<Leg>,
+  pub readonly reward: Int,
+  pub readonly finishes: Int,
+  is_visited: List<Bool>,
+}
+
+// An arrival after `latest_arrival` would break a limit somewhere in the rest of the round.
+internal data Leg { from: Progress, arrives: Int, latest_arrival: Int }
+
+// A position at which a stop fits, and how much later the traveler would reach whatever is next.
+internal data Slot { position: Size, delay: Int }
+
+// Returns none if the order breaks the opening hours or the allowance.
+internal fn Route.of(problem: Problem, take order: List<Size>) -> Route? {
+  deadline = problem.deadline()
+  var legs = List<Leg>(), from = set_out(problem), reward = 0
+  var is_visited = List.filled(problem.stops.size, false)
+  legs.reserve(order.size + 1)
+  for index in order {
+    stop = problem.stops[index]
+    arrives = from.time + problem.travel.time(from.place, stop.place)
+    legs.push(Leg { from, arrives, latest_arrival: deadline })
+    from = Progress { place: stop.place, time: try stop.earliest_end(arrives) }
+    reward += stop.reward
+    is_visited[index] = true
+  }
+
+  finishes = from.finish(problem)
+  if finishes > deadline { return none }
+  legs.push(Leg { from, arrives: finishes, latest_arrival: deadline })
+
+  for position, index in reverse order {
+    onward = legs[position + 1]
+    leave_by = onward.latest_arrival - (onward.arrives - onward.from.time)
+    legs[position].latest_arrival = latest_begin(problem.stops[index], leave_by)
+  }
+
+  Route { order, legs, reward, finishes, is_visited }
+}
+
+// The latest that a visit can begin, given that it can be over by `leave_by`.
+fn latest_begin(stop: Stop, leave_by: Int) -> Int {
+  var latest = 0
+  for window in stop.hours {
+    begin = min(window.closes, leave_by) - stop.visit_length
+    if begin >= window.opens { latest = max(latest, begin) }
+  }
+
+  latest
+}
+
+internal fn Route.has(self, stop: Size) -> Bool { @is_visited[stop] }
+
+internal fn Route.beats(self, other: Route) -> Bool {
+  (@reward, -@finishes) > (other.reward, -other.finishes)
+}
+
+// The time from a place to the visit at this position, or to the finish if that's past the last.
+internal fn Route.time_to(self, problem: Problem, from: Size, position: Size) -> Int {
+  if position == @order.size { return problem.last_leg(from) }
+  problem.travel.time(from, @legs[position + 1].from.place)
+}
+
+// Returns none if the stop doesn't fit at this position.
+internal fn Route.slot_at(self, problem: Problem, stop: Size, position: Size) -> Slot? {
+  leg = @legs[position]
+  visited = try leg.from.visit(problem, stop)
+  if visited.time > leg.latest_arrival { return none }
+  arrives = visited.time + @time_to(problem, visited.place, position)
+  if arrives > leg.latest_arrival { return none }
+  Slot { position, delay: arrives - leg.arrives }
+}
+
+internal fn Route.cheapest_slot(self, problem: Problem, stop: Size) -> Slot? {
+  var cheapest: Slot? = none
+  for position in 0..@legs.size {
+    slot = @slot_at(problem, stop, position) else continue
+    if cheapest is some(other) and other.delay <= slot.delay { continue }
+    cheapest = slot
+  }
+
+  cheapest
+}
+
+internal fn Route.insert(edit self, problem: Problem, stop: Size, slot: Slot) {
+  require not @has(stop)
+
+  var order = copy @order
+  order.insert(slot.position, stop)
+  self = Route.of(problem, order) else panic("a stop didn't fit its slot")
+}
+
+// Returns none if the rest no longer fits, as can happen when a dropped stop was a shortcut.
+internal fn Route.without(self, problem: Problem, dropped: [Size]) -> Route? {
+  Route.of(problem, @order.filter(stop => not dropped.has(stop)))
+}
