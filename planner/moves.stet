@@ -1,0 +1,150 @@
+// The changes that the search makes to a route: inserting, dropping, exchanging and reordering
+// stops.
+
+import ./problem { Problem }
+import ./route { Route }
+
+// A stop that may be inserted. Its weight is its reward, or whatever the caller would rank it by.
+internal data Candidate { stop: Size, weight: F64 }
+
+// A candidate's index, its delay when it was last looked at, and its weight for each unit of that.
+data Offer { candidate: Size, delay: Int, worth: F64 }
+
+// Inserts candidates while they fit, those with the most weight for their delay first.
+internal fn fill(problem: Problem, edit route: Route, candidates: [Candidate]) {
+  var offers = Offers { queue: Heap(), delays: List.filled(candidates.size, none) }
+  for index, candidate in candidates {
+    if route.has(candidate.stop) { continue }
+    slot = route.cheapest_slot(problem, candidate.stop) else continue
+    offers.add(index, candidate.weight, slot.delay)
+  }
+
+  while offers.take_best() is some(offer) {
+    chosen = candidates[offer.candidate]
+    if route.has(chosen.stop) { continue }
+    slot = route.cheapest_slot(problem, chosen.stop) else continue
+    if slot.delay > offer.delay {
+      offers.add(offer.candidate, chosen.weight, slot.delay)
+      continue
+    }
+
+    route.insert(problem, chosen.stop, slot)
+
+    // The two new legs may pass close to other candidates.
+    for index, candidate in candidates {
+      if route.has(candidate.stop) { continue }
+      for position in slot.position..=slot.position + 1 {
+        beside = route.slot_at(problem, candidate.stop, position) else continue
+        offers.add(index, candidate.weight, beside.delay)
+      }
+    }
+  }
+}
+
+// `delays` has each candidate's current offer. Any other of its offers in the queue is out of date.
+type Offers { queue: Heap<Offer>, delays: List<Int?> }
+
+// Does nothing if the candidate already has an offer that's as good.
+fn Offers.add(edit self, candidate: Size, weight: F64, delay: Int) {
+  if @delays[candidate] is some(known) and known <= delay { return }
+  @delays[candidate] = delay
+  @queue.push(Offer { candidate, delay, worth: weight / F64(max(delay, 0) + 1) }, is_better)
+}
+
+fn Offers.take_best(edit self) -> Offer? {
+  loop {
+    offer = try @queue.pop(is_better)
+    if @delays[offer.candidate] == offer.delay {
+      @delays[offer.candidate] = none
+      return offer
+    }
+  }
+}
+
+fn is_better(a: Offer, b: Offer) -> Bool { a.worth > b.worth }
+
+// Brings a stop into the route, whatever its reward, in exchange for a run of the stops around it.
+// Those may include required ones. Returns none if it finds no room.
+internal fn exchange(problem: Problem, route: Route, newcomer: Size) -> Route? {
+  center = handiest_position(problem, route, newcomer)
+  var reach = 0
+  loop {
+    dropped = route.order[max(center - reach, 0)..min(center + reach, route.order.size)]
+    if route.without(problem, dropped) is some(rest)
+        and rest.cheapest_slot(problem, newcomer) is some(slot) {
+      var changed = rest
+      changed.insert(problem, newcomer, slot)
+      return changed
+    }
+
+    if dropped.size == route.order.size { return none }
+    reach += 1 + reach / 2
+  }
+}
+
+// Where a stop would cause the least delay, whether or not the rest of the route could bear it.
+fn handiest_position(problem: Problem, route: Route, stop: Size) -> Size {
+  var handiest: Size = 0, least = Int.max_value()
+  for position, leg in route.legs {
+    visited = leg.from.visit(problem, stop) else continue
+    delay = visited.time + route.time_to(problem, visited.place, position) - leg.arrives
+    if delay < least { (handiest, least) = (position, delay) }
+  }
+
+  handiest
+}
+
+// Drops each optional stop that earns nothing, unless the route is worse off without it.
+internal fn drop_useless(problem: Problem, edit route: Route) {
+  var position = 0
+  while route.order.get(position) is some(index) {
+    position += 1
+    stop = problem.stops[index]
+    if stop.reward > 0 or stop.is_required { continue }
+    if route.without(problem, [index]) is some(rest) and not route.beats(rest) {
+      route = rest
+      position = 0  // An earlier stop may only have been a shortcut to this one.
+    }
+  }
+}
+
+// Reverses runs of visits where that saves time, which undoes crossed legs. It only tries a run
+// that would then begin with a neighbor of the stop before it.
+internal fn untangle(problem: Problem, edit route: Route, neighbors: [List<Size>]) {
+  var positions = positions_in(problem, route)
+  for first in 0..route.order.size {
+    // No stop comes before the first, so the first's own neighbors stand in.
+    for neighbor in neighbors[route.order[max(first - 1, 0)]] {
+      last = positions[neighbor] else continue
+      if last <= first or not is_quicker_reversed(problem, route, first, last) { continue }
+      var order = copy route.order
+      order[first..=last].reverse()
+      route = Route.of(problem, order) else panic("arriving sooner broke a limit")
+      positions = positions_in(problem, route)
+    }
+  }
+}
+
+fn positions_in(problem: Problem, route: Route) -> List<Size?> {
+  var positions: List<Size?> = List.filled(problem.stops.size, none)
+  for position, stop in route.order { positions[stop] = position }
+  positions
+}
+
+fn is_quicker_reversed(problem: Problem, route: Route, first: Size, last: Size) -> Bool {
+  into = route.legs[first]
+  out = route.legs[last + 1]
+
+  // Timing a run is slow, so it's only done if the legs at its ends get shorter.
+  new_ends = problem.travel.time(into.from.place, out.from.place)
+    + route.time_to(problem, route.legs[first + 1].from.place, last + 1)
+
+  if new_ends >= (into.arrives - into.from.time) + (out.arrives - out.from.time) { return false }
+
+  var progress = into.from
+  for stop in reverse route.order[first..=last] {
+    progress = progress.visit(problem, stop) else return false
+  }
+
+  progress.time + route.time_to(problem, progress.place, last + 1) < out.arrives
+}
