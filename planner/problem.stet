@@ -106,6 +106,11 @@ pub fn validate(problem: Problem) fails Invalid {
 
 internal fn Problem.deadline(self) -> Int { @departure + @allowance }
 
+// The indexes of the stops that pass a test.
+internal fn Problem.stops_where(self, passes: fn(Stop) -> Bool) -> List<Size> {
+  List.filled_by(@stops.size, index => Size(index)).filter(index => passes(@stops[index]))
+}
+
 // The time from the last place that's visited to where the round ends.
 internal fn Problem.last_leg(self, from: Size) -> Time {
   match @finish {

@@ -1,5 +1,6 @@
 // Problems for the planner's tests.
 
+import random
 import ./problem { Problem, Stop, Time, Travel, Window }
 
 // The places lie along a street, ten minutes apart, and the round starts at one end.
@@ -14,4 +15,21 @@ pub fn shop(place: Size, reward: Int = 1) -> Stop { Stop { place, reward, visit_
 
 pub fn open_between(stop: Stop, opens: Time, closes: Time) -> Stop {
   Stop { ..stop, hours: [Window { opens, closes }] }
+}
+
+// Stops scattered over a square that takes 1,000 to cross, each with one window if `has_hours`.
+pub fn town(seed: Int, stop_count: Size, allowance: Time, has_hours: Bool) -> Problem {
+  var rng = random.new(seed)
+  points = List.filled_by(stop_count + 1, _ => (rng.below(1000), rng.below(1000)))
+  travel = Travel.measured(points.size, (from, to) => {
+    ((points[from].0 - points[to].0).pow(2) + (points[from].1 - points[to].1).pow(2)).isqrt()
+  })
+
+  stops = List.filled_by(stop_count, index => {
+    stop = Stop { place: index + 1, reward: rng.between(1, 100), visit_length: rng.between(2, 40) }
+    opens = rng.below(allowance)
+    if has_hours { open_between(stop, opens, opens + allowance / 4) } else { stop }
+  })
+
+  Problem { stops, travel, allowance }
 }

@@ -1,0 +1,152 @@
+// Improves a route of any size. Each attempt drops or exchanges some stops, and refills the time
+// that this frees. Early on, a slightly worse route may be kept, as a way out of a dead end.
+
+import random
+import ./moves { Candidate }
+import ./problem { Problem }
+import ./route { Route }
+
+// These keep an attempt's work in proportion to the route, however many stops are left out of it.
+const neighbor_count = 20
+const stranger_count = 20
+const longest_dropped_run = 15
+
+// The loss that's typically accepted in the first attempt and the last, in stops' worth of reward.
+const first_tolerance = 4.0
+const last_tolerance = 0.08
+
+// Saving the time of a typical stop counts for this much of its reward, as it may make room later.
+const worth_of_spare_time = 0.5
+
+type Search {
+  problem: read Problem,
+  required: List<Size>,
+  // The stops that are nearest to each stop.
+  neighbors: List<List<Size>>,
+  typical_reward: F64,
+  rng: random.Rng,
+}
+
+// Returns the best route that it finds, stopping early if one `is_enough`. The first route has to
+// have every required stop, and so will the result.
+internal fn improve(
+  problem: Problem,
+  first: Route,
+  attempts: Size,
+  seed: Int,
+  is_enough: fn(Route) -> Bool,
+) -> Route {
+  if problem.stops.is_empty() { return first }
+  var search = Search.new(problem, seed), best = first
+  top_up(problem, edit best)
+
+  var current = best
+  for attempt in 0..attempts {
+    if is_enough(best) { break }
+    next = search.vary(current) else continue
+    if next.beats(best) { best = next }
+    if search.accepts(current, next, F64(attempt) / F64(attempts)) { current = next }
+  }
+
+  top_up(problem, edit best)
+  best
+}
+
+fn top_up(problem: Problem, edit route: Route) {
+  candidates = problem
+    .stops_where(stop => stop.reward > 0)
+    .map(stop => Candidate { stop, weight: F64(problem.stops[stop].reward) })
+
+  moves.fill(problem, edit route, candidates)
+  moves.drop_useless(problem, edit route)
+}
+
+fn Search.new(problem: Problem, seed: Int) -> Search {
+  rewards = problem
+    .stops_where(stop => stop.reward > 0 and not stop.is_required)
+    .map(stop => problem.stops[stop].reward)
+    .sorted()
+
+  Search {
+    problem,
+    required: problem.stops_where(stop => stop.is_required),
+    neighbors: List.filled_by(problem.stops.size, stop => nearest_to(problem, stop)),
+    typical_reward: if rewards.is_empty() { 1.0 } else { F64(rewards[rewards.size / 2]) },
+    rng: random.new(seed),
+  }
+}
+
+fn nearest_to(problem: Problem, stop: Size) -> List<Size> {
+  // Listing from the next stop on gives stops that tie, such as those in one building, different
+  // neighbors.
+  count = problem.stops.size
+  var others: List<Size> = List.filled_by(count - 1, offset => (stop + 1 + offset) % count)
+  from = problem.stops[stop].place
+  others.sort_by_int(other => problem.travel.time(from, problem.stops[other].place))
+  copy others.first_items(neighbor_count)
+}
+
+// Makes one attempt. Returns none if it broke a limit, or lost a required stop.
+fn Search.vary(edit self, route: Route) -> Route? {
+  var (next, focus) = try @disturb(route)
+  dropped = route.order.filter(stop => not next.has(stop))
+
+  var missing = @required.filter(stop => not next.has(stop))
+  @rng.shuffle(edit missing)
+  for stop in missing {
+    next.insert(@problem, stop, try next.cheapest_slot(@problem, stop))
+  }
+
+  candidates = @candidates(focus, dropped)
+  moves.fill(@problem, edit next, candidates)
+  filled_until = next.finishes
+  moves.drop_useless(@problem, edit next)
+  moves.untangle(@problem, edit next, @neighbors)
+  if next.finishes < filled_until { moves.fill(@problem, edit next, candidates) }
+  next
+}
+
+// Picks a stop, and either brings it in or drops it along with some others. Returns that stop too.
+fn Search.disturb(edit self, route: Route) -> (Route, Size)? {
+  stranger = @rng.below(@problem.stops.size)
+  if route.order.is_empty() or (not route.has(stranger) and @rng.chance(0.4)) {
+    return (try moves.exchange(@problem, route, stranger), stranger)
+  }
+
+  position = @rng.below(route.order.size)
+  focus = route.order[position]
+  count = @rng.between(1, min(longest_dropped_run, route.order.size))
+  dropped = match @rng.below(5) {
+    0 | 1 => copy route.order[position..].first_items(count)
+    2 | 3 => [focus] + @neighbors[focus].first_items(count)
+    else => [focus] + @rng.sample(route.order, count / 2)
+  }
+
+  (try route.without(@problem, dropped), focus)
+}
+
+// The stops to refill with. Their weights are blurred, or the same ones would always go back in.
+fn Search.candidates(edit self, focus: Size, dropped: [Size]) -> List<Candidate> {
+  var stops = dropped + @neighbors[focus]
+  for stop in dropped { stops.extend(@rng.sample(@neighbors[stop], 3)) }
+  for _ in 0..stranger_count { stops.push(@rng.below(@problem.stops.size)) }
+  stops.retain(stop => @problem.stops[stop].reward > 0)
+  stops.sort()
+  stops.dedup()
+
+  blur = 4.0 * @rng.float()
+  stops.map(stop => Candidate {
+    stop,
+    weight: F64(@problem.stops[stop].reward) * (blur * @rng.float()).exp(),
+  })
+}
+
+// `elapsed` runs from 0 to 1 over the search.
+fn Search.accepts(edit self, current: Route, next: Route, elapsed: F64) -> Bool {
+  time_per_stop = F64(current.finishes - @problem.departure + 1) / F64(current.legs.size)
+  gain = F64(next.reward - current.reward) / @typical_reward
+    + worth_of_spare_time * F64(current.finishes - next.finishes) / time_per_stop
+
+  tolerance = first_tolerance * (last_tolerance / first_tolerance).pow(elapsed)
+  @rng.float() < (gain / tolerance).exp()
+}
