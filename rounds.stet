@@ -1,22 +1,72 @@
 // Chooses which stops to visit, and in what order, when there is time for only some.
+//
+// Describe a `Problem`, and pass it to `plan`. The `Round` that comes back has a time for each
+// visit, and the extra time that each omitted stop would need.
 
 pub module
 
+import ./planner/exact
+import ./planner/large
 import ./planner/omission
 import ./planner/problem as problems
 import ./planner/round
+import ./planner/rules
 import ./planner/timetable
 
 pub const max_time = problems.max_time
 
-pub type Time = problems.Time
-pub type Window = problems.Window
-pub type Stop = problems.Stop
-pub type Finish = problems.Finish
-pub type Travel = problems.Travel
+// What goes in.
 pub type Problem = problems.Problem
-pub type Invalid = problems.Invalid
+pub type Stop = problems.Stop
+pub type Window = problems.Window
+pub type Travel = problems.Travel
+pub type Finish = problems.Finish
+pub type Time = problems.Time
+
+// What comes out.
+pub type Round = round.Round
 pub type Visit = timetable.Visit
 pub type Omission = omission.Omission
 pub type Insertion = omission.Insertion
-pub type Round = round.Round
+pub type Invalid = problems.Invalid
+
+pub type ExactLimit = Int where 0 <= it <= exact.max_exact_stops
+
+pub data Options {
+  // A problem with at most this many stops is solved exactly. Each one more doubles the time and
+  // memory.
+  exact_up_to: ExactLimit = 16,
+  // How many changes the search tries on a larger problem.
+  attempts: Size = 10_000,
+  // The same problem and options always give the same round. Another seed may find a better one.
+  seed: Int = 0,
+}
+
+// There's no round that visits the required stops and reaches the finish in time. That's certain if
+// it's `impossible`. If it's `not_found`, the search gave up, and more attempts might find one.
+pub type NoRound = impossible | not_found
+
+pub NoRound is Shown {
+  fn text(self) -> Text {
+    match self {
+      :impossible => "no round can visit the required stops and finish in time"
+      :not_found => "the search found no round that visits the required stops and finishes in time"
+    }
+  }
+}
+
+// Finds the round that earns the most, or for a large problem the best that the search comes to.
+pub fn plan(problem: Problem, options: Options = Options {}) -> Round fails Invalid | NoRound {
+  claim if succeeds { rules.all_hold(problem, result) }
+
+  problems.validate(problem)
+  is_exact = problem.stops.size <= options.exact_up_to
+  order = if is_exact {
+    exact.best_order(problem) else fail NoRound.impossible
+  } else {
+    large.good_order(problem, options.exact_up_to, options.attempts, options.seed)
+      else fail NoRound.not_found
+  }
+
+  round.complete(problem, order, is_exact)
+}

@@ -20,7 +20,7 @@ type Table { stop_count: Size, soonest: List<Int> }
 data Ending { visited: Subset, last: Size?, reward: Int, finishes: Int }
 
 // The order that earns the most, and of those ends soonest. Returns none if no round is possible.
-internal fn best_order(problem: Problem) -> List<Size>? {
+pub fn best_order(problem: Problem) -> List<Size>? {
   require problem.stops.size <= max_exact_stops
 
   times = Table.of(problem)

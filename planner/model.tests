@@ -41,6 +41,14 @@ pub fn outcome(problem: Problem, order: [Size]) -> Outcome? {
   Outcome { reward, finishes }
 }
 
+// The soonest that a round can end with one more stop, trying each position in turn.
+pub fn soonest_with(problem: Problem, order: [Size], stop: Size) -> Int? {
+  List
+    .filled_by(order.size + 1, position => order[..position] + [stop] + order[position..])
+    .filter_map(longer => finish_time(problem, longer))
+    .min()
+}
+
 // Tries every order that begins with `prefix`.
 pub fn best_outcome(problem: Problem, prefix: [Size] = []) -> Outcome? {
   var outcomes = [outcome(problem, prefix)].filter_map(found => found)

@@ -9,7 +9,7 @@ import ./timetable { Timetable, Visit }
 pub data Round {
   visits: List<Visit>,
   // The time on the clock at the end of the round.
-  finishes: Time,
+  finishes: Int,
   reward: Int,
   // The other stops, in the order of the problem's list.
   omitted: List<Omission>,
@@ -18,7 +18,7 @@ pub data Round {
 }
 
 // Inserts any rewarding stop that still fits. It panics if the proposal breaks a rule.
-internal fn complete(problem: Problem, proposal: [Size], is_exact: Bool) -> Round {
+pub fn complete(problem: Problem, proposal: [Size], is_exact: Bool) -> Round {
   claim rules.all_hold(problem, result)
   claim result.is_exact == is_exact
 

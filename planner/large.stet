@@ -1,0 +1,59 @@
+// Solves a large problem in two stages: it fits in the required stops, and then seeks rewards.
+
+import ./exact
+import ./problem { Problem, Stop, Travel, max_time }
+import ./route { Route }
+import ./search
+
+// Returns none if it finds no round, which doesn't show that there isn't one.
+pub fn good_order(problem: Problem, exact_up_to: Size, attempts: Size, seed: Int) -> List<Size>? {
+  first = try first_route(problem, exact_up_to, attempts, seed)
+  search.improve(problem, first, attempts, seed, _ => false).order
+}
+
+// Any route that has every required stop.
+fn first_route(problem: Problem, exact_up_to: Size, attempts: Size, seed: Int) -> Route? {
+  required = problem.stops_where(stop => stop.is_required)
+  alone = Problem { ..problem, stops: required.map(index => problem.stops[index]) }
+  found = if required.size <= exact_up_to {
+    exact.best_order(alone)
+  } else {
+    gather(alone, attempts, seed)
+  }
+
+  order = match found {
+    some(picks) => picks.map(pick => required[pick])
+    // The way through an optional stop may be quicker than the direct one.
+    none => try gather(with_short_legs(problem), attempts, seed)
+  }
+
+  Route.of(problem, order) else panic("an order of the required stops didn't fit")
+}
+
+// Searches with a reward for just the required stops. The allowance is lifted, so that a route
+// which has them all but takes too long can be shortened bit by bit.
+fn gather(problem: Problem, attempts: Size, seed: Int) -> List<Size>? {
+  stops =
+    problem.stops.map(stop => Stop { ..stop, reward: Int(stop.is_required), is_required: false })
+  relaxed = Problem { ..problem, stops, allowance: max_time }
+  empty = Route.of(relaxed, []) else panic("one journey took more than max_time")
+  best = search.improve(relaxed, empty, attempts, seed, route => is_gathered(problem, route))
+  if is_gathered(problem, best) { best.order } else { none }
+}
+
+fn is_gathered(problem: Problem, route: Route) -> Bool {
+  route.finishes <= problem.deadline()
+    and every index, stop in problem.stops { not stop.is_required or route.has(index) }
+}
+
+// A leg that's longer than the allowance is no use, however long it is. Cutting it to just over
+// that lets `gather` hold a route with such legs while it looks for ways around them.
+fn with_short_legs(problem: Problem) -> Problem {
+  travel = Travel.measured(problem.travel.rows.size, (from, to) => {
+    min(problem.travel.time(from, to), problem.allowance + 1)
+  }) catch _ {
+    panic("a shorter time is still in range")
+  }
+
+  Problem { ..problem, travel }
+}

@@ -1,0 +1,136 @@
+import random
+import ./planner/model
+import ./planner/samples { open_between, shop, street }
+
+const exactly = Options {}
+const by_search = Options { exact_up_to: 0, attempts: 300 }
+
+fn order_of(planned: Round) -> List<Size> { planned.visits.map(visit => visit.stop) }
+
+// Compares a round with what the model says of its order, and of every insertion into it.
+fn check(problem: Problem, planned: Round) {
+  order = order_of(planned)
+  expect model.outcome(problem, order)
+    == model.Outcome { reward: planned.reward, finishes: planned.finishes }
+  expect (order + planned.omitted.map(left => left.stop)).sorted()
+    == List.filled_by(problem.stops.size, index => Size(index))
+
+  always_open = Problem {
+    ..problem,
+    stops: problem.stops.map(stop => open_between(stop, 0, max_time)),
+  }
+
+  without_waits = model.finish_time(always_open, order) else panic("nothing closes")
+  for left in planned.omitted {
+    soonest = model.soonest_with(problem, order, left.stop)
+    expect left.insertion?.extra_time == soonest.map(time => time - planned.finishes)
+    expect model.soonest_with(always_open, order, left.stop) == without_waits + left.detour
+    if problem.stops[left.stop].reward > 0 and soonest is some(time) {
+      expect time > problem.departure + problem.allowance
+    }
+  }
+}
+
+test "a small problem gets the best round there is" (seed: Int) {
+  problem = model.odd_problem(seed, each(0..=5))
+  best = model.best_outcome(problem) else {
+    expect plan(problem) fails NoRound.impossible
+    if not problem.stops.is_empty() { expect plan(problem, by_search) fails NoRound.not_found }
+    return
+  }
+
+  planned = plan(problem)
+  check(problem, planned)
+  expect planned.is_exact and planned.reward == best.reward and planned.finishes == best.finishes
+}
+
+test "the search finds a round in odd problems that have one, and nearly always the best" {
+  var possible = 0, matched = 0
+  for seed in 0..300 {
+    problem = model.odd_problem(seed, seed % 10)
+    best = plan(problem) catch NoRound(_) { continue }
+    planned = plan(problem, by_search)
+    check(problem, planned)
+    possible += 1
+    matched += Int(planned.reward == best.reward)
+  }
+
+  expect possible >= 150 and matched * 100 >= possible * 97
+}
+
+test "a large problem keeps the rules, however few the attempts" {
+  var problem = samples.town(7, 120, 5000, each(false, true))
+  for index in [3, 40, 77] { problem.stops[index].is_required = true }
+  planned = plan(problem, Options { attempts: each(0, 200) })
+  expect not planned.is_exact
+  check(problem, planned)
+}
+
+// Makes every stop required, with a window around the time at which a random order visits it.
+fn with_appointments(seed: Int, stop_count: Size, leeway: Int) -> Problem {
+  var problem = samples.town(seed, stop_count, 1, false), rng = random.new(seed)
+  var clock = 0, place = problem.start
+  for edit stop in problem.stops {
+    clock += problem.travel.time(place, stop.place)
+    opens = max(clock - rng.below(leeway), 0)
+    clock += stop.visit_length
+    stop.hours = [Window { opens, closes: clock + rng.below(leeway) }]
+    stop.is_required = true
+    place = stop.place
+  }
+
+  problem.allowance = clock + problem.travel.time(place, problem.start)
+  rng.shuffle(edit problem.stops)
+  problem
+}
+
+test "many appointments are all kept, when there's a way to keep them" {
+  problem = with_appointments(each(0..3), 40, each(1, 300, 1500, 5000))
+  check(problem, plan(problem, Options { attempts: 1000 }))
+}
+
+test "a required stop, or the finish, can be reached through a stop with a penalty" {
+  travel = Travel.of([[0, 1, max_time], [max_time, 0, 1], [1, max_time, 0]])
+  options = each(exactly, by_search)
+  stops = [shop(1, -1), Stop { ..shop(2, 0), is_required: true }]
+  expect order_of(plan(Problem { stops, travel, allowance: 13 }, options)) == [0, 1]
+
+  one_way = Problem { stops: [shop(1, -1)], travel, allowance: 7, finish: :at_place(2) }
+  expect order_of(plan(one_way, options)) == [0]
+}
+
+test "with no stops or no time, the round is empty" {
+  planned = plan(each(street([], 100), street([shop(1)], 0)), each(exactly, by_search))
+  expect planned.visits.is_empty() and planned.reward == 0 and planned.finishes == 0
+}
+
+test "a mistake in the input is reported" {
+  expect plan(Problem { ..street([shop(1)], 100), start: 2 }) fails Invalid.unknown_start
+}
+
+test "the largest times and rewards don't overflow" {
+  times: List<Time> = [0, 0, 1, max_time / 2, max_time - 1, max_time]
+  rewards = [0, 1, Int.max_value() / 4, -(Int.max_value() / 4)]
+  var rng = random.new(0)
+  for _ in 0..300 {
+    problem = Problem {
+      stops: List.filled_by(4, place => Stop {
+        place,
+        reward: rewards[rng.below(4)],
+        visit_length: times[rng.below(6)],
+      }),
+      travel: Travel.of(List.filled_by(4, _ => List.filled_by(4, _ => Int(times[rng.below(6)])))),
+      allowance: times[rng.below(6)],
+      departure: times[rng.below(6)],
+    }
+
+    for options in [exactly, Options { ..by_search, attempts: 30 }] {
+      planned = plan(problem, options) catch NoRound(_) {
+        expect model.outcome(problem, []) is none
+        continue
+      }
+
+      expect model.outcome(problem, order_of(planned))?.reward == planned.reward
+    }
+  }
+}
