@@ -23,6 +23,7 @@ fn first_route(problem: Problem, exact_up_to: Size, attempts: Size, seed: Int) -
 
   order = match found {
     some(picks) => picks.map(pick => required[pick])
+    none if required.size == problem.stops.size => return none
     // The way through an optional stop may be quicker than the direct one.
     none => try gather(with_short_legs(problem), attempts, seed)
   }

@@ -60,6 +60,15 @@ fn latest_begin(stop: Stop, leave_by: Int) -> Int {
 
 internal fn Route.has(self, stop: Size) -> Bool { @is_visited[stop] }
 
+internal fn Route.omitted(self) -> List<Size> {
+  var omitted = List<Size>()
+  for stop, is_visited in @is_visited {
+    if not is_visited { omitted.push(stop) }
+  }
+
+  omitted
+}
+
 internal fn Route.beats(self, other: Route) -> Bool {
   (@reward, -@finishes) > (other.reward, -other.finishes)
 }

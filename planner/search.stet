@@ -88,7 +88,8 @@ fn nearest_to(problem: Problem, stop: Size) -> List<Size> {
 
 // Makes one attempt. Returns none if it broke a limit, or lost a required stop.
 fn Search.vary(edit self, route: Route) -> Route? {
-  var (next, focus) = try @disturb(route)
+  omitted = route.omitted()
+  var (next, focus) = try @disturb(route, omitted)
   dropped = route.order.filter(stop => not next.has(stop))
 
   var missing = @required.filter(stop => not next.has(stop))
@@ -97,7 +98,7 @@ fn Search.vary(edit self, route: Route) -> Route? {
     next.insert(@problem, stop, try next.cheapest_slot(@problem, stop))
   }
 
-  candidates = @candidates(focus, dropped)
+  candidates = @candidates(focus, dropped, omitted)
   moves.fill(@problem, edit next, candidates)
   filled_until = next.finishes
   moves.drop_useless(@problem, edit next)
@@ -107,10 +108,9 @@ fn Search.vary(edit self, route: Route) -> Route? {
 }
 
 // Picks a stop, and either brings it in or drops it along with some others. Returns that stop too.
-fn Search.disturb(edit self, route: Route) -> (Route, Size)? {
-  stranger = @rng.below(@problem.stops.size)
-  if route.order.is_empty() or (not route.has(stranger) and @rng.chance(0.4)) {
-    return (try moves.exchange(@problem, route, stranger), stranger)
+fn Search.disturb(edit self, route: Route, omitted: [Size]) -> (Route, Size)? {
+  if (route.order.is_empty() or @rng.chance(0.3)) and @rng.choice(omitted) is some(newcomer) {
+    return (try moves.exchange(@problem, route, newcomer), newcomer)
   }
 
   position = @rng.below(route.order.size)
@@ -126,10 +126,10 @@ fn Search.disturb(edit self, route: Route) -> (Route, Size)? {
 }
 
 // The stops to refill with. Their weights are blurred, or the same ones would always go back in.
-fn Search.candidates(edit self, focus: Size, dropped: [Size]) -> List<Candidate> {
+fn Search.candidates(edit self, focus: Size, dropped: [Size], omitted: [Size]) -> List<Candidate> {
   var stops = dropped + @neighbors[focus]
   for stop in dropped { stops.extend(@rng.sample(@neighbors[stop], 3)) }
-  for _ in 0..stranger_count { stops.push(@rng.below(@problem.stops.size)) }
+  stops.extend(@rng.sample(omitted, stranger_count))
   stops.retain(stop => @problem.stops[stop].reward > 0)
   stops.sort()
   stops.dedup()
