@@ -14,3 +14,11 @@
 5. No stop with a positive reward is left out if it could simply be inserted somewhere.
 6. Every stop that's left out is listed, with the least extra time that inserting it would need.
 7. In a small case, no other round earns more.
+
+## Other rules
+- Of rounds that earn the same, the one that ends sooner is preferred.
+- An optional stop whose reward is zero or negative is only visited where it serves as a shortcut.
+- A round with no visits is valid. It still travels from the start to the finish.
+- Going from a place to itself takes the time on the table's diagonal, which needn't be 0.
+- Windows that touch or overlap aren't joined: a visit has to lie within one of them.
+- A window that closes before it opens is refused. For one that runs past midnight, keep counting, as in 1320 to 1560.
