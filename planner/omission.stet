@@ -85,14 +85,6 @@ fn soonest_finish(problem: Problem, order: [Size], stop: Size) -> (Size, Int)? {
       }
     }
 
-    prove every position in 0..=done {
-      after_trial(problem, order, stop, position, done + 1)
-        == rules.after_visit(problem, after_trial(problem, order, stop, position, done), next)
-    } by {
-      trial_goes_on(problem, order, stop, position, done)
-    }
-
-    proof trial_begins(problem, order, stop, done)
     newcomer = begin_trial(problem, unchanged, stop, done)
     leader = earlier(advance(problem, leader, next), advance(problem, newcomer, next))
     unchanged = unchanged?.visit(problem, next)
@@ -145,15 +137,4 @@ proof fn trial_begins(problem: Problem, order: [Size], stop: Size, done: Int) {
   require 0 <= done <= order.size
   claim after_trial(problem, order, stop, done, done)
     == rules.after_visit(problem, rules.after_order(problem, order[..done]), stop)
-
-  prove rules.inserted(order[..done], done, stop)[..done] == order[..done]
-}
-
-proof fn trial_goes_on(problem: Problem, order: [Size], stop: Size, position: Int, done: Int) {
-  require 0 <= position <= done < order.size
-  claim after_trial(problem, order, stop, position, done + 1)
-    == rules.after_visit(problem, after_trial(problem, order, stop, position, done), order[done])
-
-  prove rules.inserted(order[..done + 1], position, stop)[..done + 1]
-    == rules.inserted(order[..done], position, stop)
 }

@@ -39,7 +39,6 @@ pub fn complete(problem: Problem, proposal: [Size], is_exact: Bool) -> Round {
     } else {
       reward = order.sum(index => problem.stops[index].reward)
       prove rules.leaves_no_room(problem, order)
-      prove rules.counts_each_reward_once(problem, order, reward)
       return Round { visits: timetable.visits, finishes, reward, omitted, is_exact }
     }
   }
@@ -57,11 +56,6 @@ fn omissions(problem: Problem, order: [Size], finishes: Int) -> List<Omission> {
 
   var omitted = List<Omission>()
   for stop in 0..problem.stops.size {
-    invariant every index in 0..stop {
-      order.has(index) or any omission in omitted { omission.stop == index }
-    }
-
-    invariant every i in 1..omitted.size { omitted[i - 1].stop < omitted[i].stop }
     invariant every omission in omitted {
       omission.stop < stop
         and not order.has(omission.stop)

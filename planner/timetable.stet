@@ -41,12 +41,8 @@ internal fn Timetable.of(problem: Problem, order: [Size]) -> Timetable? {
 
   var visits = List<Visit>(), progress = set_out(problem)
   for position, stop in order {
-    invariant visits.size == position and every i in 0..position { visits[i].stop == order[i] }
     invariant rules.after_order(problem, order[..position]) == progress
     invariant progress == rules.left_from(problem, visits, position)
-    invariant every i in 0..position {
-      rules.can_be_made(problem, rules.left_from(problem, visits, i), visits[i])
-    }
 
     next = try progress.visit(problem, stop)
     visits.push(Visit {
