@@ -38,7 +38,7 @@ Mill would take 55 more
 demo/main.stet is a longer example, with times of day.
 
 ### What goes in
-Times are whole numbers from 0 to 10^18, in one unit of your choice.
+Times are whole numbers from 0 to 10^18, in one unit of your choice. A `Time` outside that range panics where you make it, so read one from outside with `rounds.Time.of(n)`, which returns none.
 
 | Type | What it holds |
 |-|-|
