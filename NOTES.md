@@ -8,7 +8,7 @@
 
 ## Rules that must always hold
 1. My round ends within my allowance.
-2. I can follow the timetable: it leaves time for each journey and visit, and never has me visit a stop that's closed.
+2. I can follow the timetable: it leaves time for each journey and visit, and never has me visit a stop that's closed, or wait longer than I must.
 3. Every stop that I marked as required is in the round, or I'm told that there's no round.
 4. No stop is visited twice, and each reward counts exactly once.
 5. No stop with a positive reward is left out if it could simply be inserted somewhere.

@@ -11,6 +11,7 @@ import ./timetable { Progress, Visit }
 pub spec fn all_hold(problem: Problem, round: Round) -> Bool {
   round.finishes <= problem.departure + problem.allowance
     and can_be_followed(problem, round.visits, round.finishes)
+    and never_waits_needlessly(problem, round)
     and has_required_stops(problem, order_of(round))
     and counts_each_reward_once(problem, order_of(round), round.reward)
     and leaves_no_room(problem, order_of(round))
@@ -18,6 +19,13 @@ pub spec fn all_hold(problem: Problem, round: Round) -> Bool {
 }
 
 pub spec fn order_of(round: Round) -> [Size] { round.visits.map(visit => visit.stop) }
+
+// Each visit, and the round itself, ends as soon as this order allows.
+pub spec fn never_waits_needlessly(problem: Problem, round: Round) -> Bool {
+  finish_time(problem, order_of(round)) == round.finishes and every done in 0..=round.visits.size {
+    after_order(problem, order_of(round)[..done]) == left_from(problem, round.visits, done)
+  }
+}
 
 pub spec fn has_required_stops(problem: Problem, order: [Size]) -> Bool {
   every index, stop in problem.stops {
@@ -110,6 +118,25 @@ pub spec fn can_be_followed(problem: Problem, visits: [Visit], finishes: Int) ->
     and finishes
       == left_from(problem, visits, visits.size).time
         + journey_to_finish(problem, left_from(problem, visits, visits.size).place)
+}
+
+// `finish_time` calls the planner's own `earliest_end`, so this holds it to the timetables that
+// someone could follow: it never rules out the order of one, and none of them ends sooner.
+pub proof fn no_timetable_ends_sooner(problem: Problem, visits: [Visit], finishes: Int) {
+  require can_be_followed(problem, visits, finishes)
+  claim finish_time(problem, visits.map(visit => visit.stop)) is some(time) and time <= finishes
+
+  no_timetable_is_ahead(problem, visits, finishes, visits.size)
+}
+
+// The same goes for `after_order`, and the first `done` visits.
+pub proof fn no_timetable_is_ahead(problem: Problem, visits: [Visit], finishes: Int, done: Int) {
+  require can_be_followed(problem, visits, finishes), 0 <= done <= visits.size
+  claim after_order(problem, visits.map(visit => visit.stop)[..done]) is some(soonest)
+    and soonest.place == left_from(problem, visits, done).place
+    and soonest.time <= left_from(problem, visits, done).time
+
+  if done > 0 { no_timetable_is_ahead(problem, visits, finishes, done - 1) }
 }
 
 // Where and when the journey to the visit at this position begins.

@@ -37,12 +37,18 @@ internal fn Timetable.of(problem: Problem, order: [Size]) -> Timetable? {
     timetable.visits.map(visit => visit.stop) == order
       and rules.finish_time(problem, order) == timetable.finishes
       and rules.can_be_followed(problem, timetable.visits, timetable.finishes)
+      and every done in 0..=order.size {
+        rules.after_order(problem, order[..done])
+          == rules.left_from(problem, timetable.visits, done)
+      }
   }
 
   var visits = List<Visit>(), progress = set_out(problem)
   for position, stop in order {
-    invariant rules.after_order(problem, order[..position]) == progress
     invariant progress == rules.left_from(problem, visits, position)
+    invariant every done in 0..=position {
+      rules.after_order(problem, order[..done]) == rules.left_from(problem, visits, done)
+    }
 
     next = try progress.visit(problem, stop)
     visits.push(Visit {
