@@ -12,7 +12,7 @@
 3. Every stop that I marked as required is in the round, or I'm told that there's no round.
 4. No stop is visited twice, and each reward counts exactly once.
 5. No stop with a positive reward is left out if it could simply be inserted somewhere.
-6. Every stop that's left out is listed, with the least extra time that inserting it would need.
+6. Every stop that's left out is listed, with the least extra time and the least detour that inserting it would need.
 7. In a small case, no other round earns more.
 
 ## Other rules

@@ -29,6 +29,7 @@ data Trial { position: Size, progress: Progress }
 // `finishes` is when the round ends without the stop.
 internal fn Omission.of(problem: Problem, order: [Size], finishes: Int, stop: Size) -> Omission {
   claim result.stop == stop
+  claim rules.is_least_detour(problem, order, stop, result.detour)
   claim rules.is_best_insertion(problem, order, finishes, stop, result.insertion)
 
   detour = least_detour(problem, order, stop)
@@ -40,10 +41,33 @@ internal fn Omission.of(problem: Problem, order: [Size], finishes: Int, stop: Si
 }
 
 fn least_detour(problem: Problem, order: [Size], index: Size) -> Int {
+  claim rules.is_least_detour(problem, order, index, result)
+
+  prove every position in 0..=order.size {
+    rules.busy_time(problem, rules.inserted(order, position, index))
+      == rules.busy_time(problem, order) + detour_at(problem, problem.start, order, index, position)
+  } by {
+    only_one_leg_changes(problem, problem.start, order, index, position)
+  }
+
   stop = problem.stops[index]
   travel = problem.travel
   var from = problem.start, least = Int.max_value()
-  for next in order {
+  for done, next in order {
+    invariant from
+      == if done == 0 { problem.start } else { rules.place_of(problem, order[done - 1]) }
+    invariant every position in 0..done {
+      least + stop.visit_length <= detour_at(problem, problem.start, order, index, position)
+    }
+
+    invariant if done == 0 {
+      least == Int.max_value()
+    } else {
+      any position in 0..done {
+        least + stop.visit_length == detour_at(problem, problem.start, order, index, position)
+      }
+    }
+
     to = problem.stops[next].place
     via_stop = travel.time(from, stop.place) + travel.time(stop.place, to)
     least = min(least, via_stop - travel.time(from, to))
@@ -117,6 +141,47 @@ fn earlier(first: Trial?, second: Trial?) -> Trial? {
   a = first else return second
   b = second else return first
   if a.progress.time <= b.progress.time { first } else { second }
+}
+
+// What a stop adds to the leg that it's inserted in, on a way that begins at `start`.
+spec fn detour_at(problem: Problem, start: Int, order: [Size], stop: Size, position: Int) -> Int {
+  from = if order.get(position - 1) is some(previous) {
+    rules.place_of(problem, previous)
+  } else {
+    start
+  }
+
+  place = rules.place_of(problem, stop)
+  onward = match order.get(position) {
+    some(next) => {
+      to = rules.place_of(problem, next)
+      rules.journey(problem, place, to) - rules.journey(problem, from, to)
+    }
+    none => rules.journey_to_finish(problem, place) - rules.journey_to_finish(problem, from)
+  }
+
+  rules.journey(problem, from, place) + (problem.stops.get(stop)?.visit_length else 0) + onward
+}
+
+proof fn only_one_leg_changes(
+  problem: Problem,
+  start: Int,
+  order: [Size],
+  stop: Size,
+  position: Int,
+) {
+  require 0 <= position <= order.size
+  claim rules.busy_time_from(problem, start, rules.inserted(order, position, stop))
+    == rules.busy_time_from(problem, start, order)
+      + detour_at(problem, start, order, stop, position)
+
+  if position > 0 {
+    only_one_leg_changes(problem, rules.place_of(problem, order[0]), order[1..], stop, position - 1)
+    prove rules.inserted(order, position, stop)[1..]
+      == rules.inserted(order[1..], position - 1, stop)
+  } else {
+    prove rules.inserted(order, position, stop)[1..] == order
+  }
 }
 
 // The progress after the first `done` stops of an order, with one more stop inserted among them.

@@ -59,6 +59,7 @@ fn omissions(problem: Problem, order: [Size], finishes: Int) -> List<Omission> {
     invariant every omission in omitted {
       omission.stop < stop
         and not order.has(omission.stop)
+        and rules.is_least_detour(problem, order, omission.stop, omission.detour)
         and rules.is_best_insertion(problem, order, finishes, omission.stop, omission.insertion)
     }
 

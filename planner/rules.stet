@@ -56,7 +56,8 @@ pub spec fn leaves_no_room(problem: Problem, order: [Size]) -> Bool {
   }
 }
 
-// The omissions are just the stops that aren't visited, each once and with its best insertion.
+// The omissions are just the stops that aren't visited, each once, with its least detour and its
+// best insertion.
 pub spec fn explains_omissions(
   problem: Problem,
   order: [Size],
@@ -70,6 +71,7 @@ pub spec fn explains_omissions(
     and every omission in omitted {
       omission.stop < problem.stops.size
         and not order.has(omission.stop)
+        and is_least_detour(problem, order, omission.stop, omission.detour)
         and is_best_insertion(problem, order, finishes, omission.stop, omission.insertion)
     }
 }
@@ -183,3 +185,28 @@ pub spec fn is_best_insertion(
         and best.overrun == max(time - problem.departure - problem.allowance, 0)
     }
 }
+
+// Whether this is the least that the stop adds to the round's travel and visits, at any position.
+pub spec fn is_least_detour(problem: Problem, order: [Size], stop: Size, detour: Int) -> Bool {
+  (every position in 0..=order.size {
+    busy_time(problem, order) + detour <= busy_time(problem, inserted(order, position, stop))
+  })
+    and any position in 0..=order.size {
+      busy_time(problem, order) + detour == busy_time(problem, inserted(order, position, stop))
+    }
+}
+
+// How long a round in this order would take if every stop were always open.
+pub spec fn busy_time(problem: Problem, order: [Size]) -> Int {
+  busy_time_from(problem, problem.start, order)
+}
+
+pub spec fn busy_time_from(problem: Problem, from: Int, order: [Size]) -> Int {
+  first = order.first() else return journey_to_finish(problem, from)
+  place = place_of(problem, first)
+  journey(problem, from, place)
+    + (problem.stops.get(first)?.visit_length else 0)
+    + busy_time_from(problem, place, order[1..])
+}
+
+pub spec fn place_of(problem: Problem, stop: Size) -> Size { problem.stops.get(stop)?.place else 0 }
