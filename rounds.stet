@@ -57,7 +57,18 @@ pub NoRound is Shown {
 
 // Finds the round that earns the most, or for a large problem the best that the search comes to.
 pub fn plan(problem: Problem, options: Options = Options {}) -> Round fails Invalid | NoRound {
+  spec is_small = problem.stops.size <= options.exact_up_to
+
   claim if succeeds { rules.all_hold(problem, result) }
+
+  // A problem is refused as invalid just when it is, and for a mistake that it really has.
+  claim (fails Invalid) == not rules.is_valid(problem)
+  claim if fails Invalid(mistake) { rules.has_mistake(problem, mistake) }
+
+  // The answer is certain for a small problem, and never called so for a large one.
+  claim if succeeds { result.is_exact == is_small }
+  claim if fails NoRound.impossible { is_small }
+  claim if fails NoRound.not_found { not is_small }
 
   problems.validate(problem)
   is_exact = problem.stops.size <= options.exact_up_to

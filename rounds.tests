@@ -44,6 +44,25 @@ test "a small problem gets the best round there is" (seed: Int) {
   expect planned.is_exact and planned.reward == best.reward and planned.finishes == best.finishes
 }
 
+test "by default, 16 stops are solved exactly and 17 by search" {
+  stop_count = each(16, 17)
+  stops = List.filled_by(stop_count, index => shop(index + 1))
+  planned = plan(street(stops, 100))
+  expect planned.is_exact == (stop_count == 16)
+  expect order_of(planned).sorted() == [0, 1, 2, 3]
+}
+
+test "by default, having no round is certain for 16 stops and not for 17" {
+  stop_count = each(16, 17)
+  var problem = street(List.filled(stop_count, open_between(shop(1), 0, 25)), 24)
+  problem.stops[0].is_required = true
+  if stop_count == 16 {
+    expect plan(problem) fails NoRound.impossible
+  } else {
+    expect plan(problem) fails NoRound.not_found
+  }
+}
+
 test "the search finds a round in odd problems that have one, and nearly always the best" {
   var possible = 0, matched = 0
   for seed in 0..300 {

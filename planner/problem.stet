@@ -1,5 +1,7 @@
 // What a caller asks for: the stops, the travel times between places, and the allowance.
 
+import ./rules
+
 // Several times of this size can be added up in 64 bits.
 pub const max_time = 1_000_000_000_000_000_000
 
@@ -28,6 +30,7 @@ pub type Finish = at_start | at_place(Size) | at_last_stop
 // The time from each place to each other. The two directions may differ. Copies share one table, so
 // it's cheap to make variations of a problem.
 pub type Travel { pub readonly rows: Frozen<List<List<Time>>> }
+  claim every from in 0..@rows.size { @rows[from].size == @rows.size }
 
 pub data Problem {
   stops: List<Stop>,
@@ -67,6 +70,28 @@ pub Invalid is Shown {
 
 // Takes a square table, in which rows[from][to] is the time from one place to another.
 pub fn Travel.of(rows: [List<Int>]) -> Travel fails Invalid {
+  spec is_square = every row in rows { row.size == rows.size }
+
+  claim succeeds
+    == (is_square and every row in rows {
+      every time in row { 0 <= time <= max_time }
+    })
+
+  claim if succeeds {
+    result.rows.size == rows.size and every from, row in rows {
+      every to, time in row { result.rows[from][to] == time }
+    }
+  }
+
+  claim if fails mistake {
+    match mistake {
+      :travel_not_square => not is_square
+      :travel_out_of_range(from, to) =>
+        rows.get(from)?.get(to) is some(time) and not 0 <= time <= max_time
+      else => false
+    }
+  }
+
   if rows.any(row => row.size != rows.size) { fail :travel_not_square }
   Travel.measured(rows.size, (from, to) => rows[from][to])
 }
@@ -75,9 +100,17 @@ pub fn Travel.of(rows: [List<Int>]) -> Travel fails Invalid {
 pub fn Travel.measured(place_count: Size, time: fn(Size, Size) -> Int) -> Travel fails Invalid {
   var rows = List<List<Time>>()
   for from in 0..place_count {
+    invariant rows.size == from and every i in 0..from { rows[i].size == place_count }
+    invariant every i in 0..from {
+      every j in 0..place_count { rows[i][j] == time(i, j) }
+    }
+
     var row = List<Time>()
     row.reserve(place_count)
     for to in 0..place_count {
+      invariant row.size == to
+      invariant every j in 0..to { row[j] == time(from, j) }
+
       row.push(Time.of(time(from, to)) else fail :travel_out_of_range(from, to))
     }
 
@@ -91,6 +124,9 @@ pub fn Travel.time(self, from: Size, to: Size) -> Time { @rows[from][to] }
 
 // The rest of the planner relies on this check for its lookups and its sums of rewards.
 pub fn validate(problem: Problem) fails Invalid {
+  claim succeeds == rules.is_valid(problem)
+  claim if fails mistake { rules.has_mistake(problem, mistake) }
+
   place_count = problem.travel.rows.size
   if problem.start >= place_count { fail :unknown_start }
   if problem.finish is :at_place(place) and place >= place_count { fail :unknown_finish }

@@ -3,7 +3,7 @@
 // An order is a list of stops' indexes, in the order of their visits.
 
 import ./omission { Insertion, Omission }
-import ./problem { Problem, Time }
+import ./problem { Invalid, Problem, Stop, Time }
 import ./round { Round }
 import ./timetable { Progress, Visit }
 
@@ -74,6 +74,36 @@ pub spec fn explains_omissions(
         and is_least_detour(problem, order, omission.stop, omission.detour)
         and is_best_insertion(problem, order, finishes, omission.stop, omission.insertion)
     }
+}
+
+pub spec fn is_valid(problem: Problem) -> Bool {
+  is_place(problem, problem.start)
+    and (if problem.finish is :at_place(place) { is_place(problem, place) })
+    and (every stop in problem.stops { is_place(problem, stop.place) and runs_forward(stop) })
+    and rewards_add_up(problem)
+}
+
+// Whether the problem really has this mistake.
+pub spec fn has_mistake(problem: Problem, mistake: Invalid) -> Bool {
+  match mistake {
+    :unknown_start => not is_place(problem, problem.start)
+    :unknown_finish => problem.finish is :at_place(place) and not is_place(problem, place)
+    :unknown_place(index) =>
+      problem.stops.get(index) is some(stop) and not is_place(problem, stop.place)
+    :backward_window(index) => problem.stops.get(index) is some(stop) and not runs_forward(stop)
+    :rewards_too_large => not rewards_add_up(problem)
+    :travel_not_square | :travel_out_of_range(_, _) => false  // No such `Travel` can be made.
+  }
+}
+
+pub spec fn is_place(problem: Problem, place: Int) -> Bool { 0 <= place < problem.travel.rows.size }
+
+pub spec fn runs_forward(stop: Stop) -> Bool {
+  every window in stop.hours { window.opens <= window.closes }
+}
+
+pub spec fn rewards_add_up(problem: Problem) -> Bool {
+  problem.stops.sum(stop => max(stop.reward, -stop.reward)) <= Int.max_value()
 }
 
 // A term needs a value for every input. `validate` refuses the places for which this one is 0.
