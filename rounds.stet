@@ -11,6 +11,7 @@ import ./planner/omission
 import ./planner/problem as problems
 import ./planner/round
 import ./planner/rules
+import ./planner/subset
 import ./planner/timetable
 
 pub const max_time = problems.max_time
@@ -30,7 +31,7 @@ pub type Omission = omission.Omission
 pub type Insertion = omission.Insertion
 pub type Invalid = problems.Invalid
 
-pub type ExactLimit = Int where 0 <= it <= exact.max_exact_stops
+pub type ExactLimit = Int where 0 <= it <= subset.max_stops
 
 pub data Options {
   // A problem with at most this many stops is solved exactly. Each one more doubles the time and

@@ -4,15 +4,10 @@
 // last stop, only the soonest time of leaving matters.
 
 import ./problem { Problem, max_time }
+import ./subset { Subset, includes, max_stops, reward_of, with_stop, without_stop }
 import ./timetable { Progress, set_out }
 
-// The table takes 8 * n * 2^n bytes, which at this size is 3.2 GB.
-pub const max_exact_stops = 24
-
 const unreached = max_time + 1
-
-// A set of stops, with a bit for each.
-type Subset = Size
 
 type Table { stop_count: Size, soonest: List<Int> }
 
@@ -21,7 +16,7 @@ data Ending { visited: Subset, last: Size?, reward: Int, finishes: Int }
 
 // The order that earns the most, and of those ends soonest. Returns none if no round is possible.
 pub fn best_order(problem: Problem) -> List<Size>? {
-  require problem.stops.size <= max_exact_stops
+  require problem.stops.size <= max_stops
 
   times = Table.of(problem)
   times.order_of(problem, try times.best_ending(problem))
@@ -49,7 +44,7 @@ fn Table.go_on(edit self, problem: Problem, visited: Subset, from: Progress) {
   for stop in 0..@stop_count {
     if includes(visited, stop) { continue }
     next = from.visit(problem, stop) else continue
-    edit soonest = @soonest[(visited | (1 << stop)) * @stop_count + stop]
+    edit soonest = @soonest[with_stop(visited, stop) * @stop_count + stop]
     soonest = min(soonest, next.time)
   }
 }
@@ -87,23 +82,13 @@ fn keep_better(edit best: Ending?, problem: Problem, ending: Ending) {
   best = ending
 }
 
-// Returns none if the subset lacks a required stop.
-fn reward_of(problem: Problem, visited: Subset) -> Int? {
-  var reward = 0
-  for index, stop in problem.stops {
-    if includes(visited, index) { reward += stop.reward } else if stop.is_required { return none }
-  }
-
-  reward
-}
-
 // Walks back through the table, finding at each step a stop from which the next one's time follows.
 fn Table.order_of(self, problem: Problem, ending: Ending) -> List<Size> {
   var order = List<Size>(), visited = ending.visited, last = ending.last
   while last is some(stop) {
     order.push(stop)
     reached = @progress(problem, visited, stop)
-    visited -= 1 << stop
+    visited = without_stop(visited, stop)
     last = none
     for previous in 0..@stop_count {
       if @progress(problem, visited, previous)?.visit(problem, stop) == reached { last = previous }
@@ -112,5 +97,3 @@ fn Table.order_of(self, problem: Problem, ending: Ending) -> List<Size> {
 
   order.reversed()
 }
-
-fn includes(subset: Subset, stop: Size) -> Bool { ((subset >> stop) & 1) == 1 }

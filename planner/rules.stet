@@ -40,7 +40,11 @@ pub spec fn has_no_repeats(order: [Size]) -> Bool {
 }
 
 pub spec fn counts_each_reward_once(problem: Problem, order: [Size], reward: Int) -> Bool {
-  has_no_repeats(order) and reward == order.sum(index => problem.stops.get(index)?.reward else 0)
+  has_no_repeats(order) and reward == reward_of(problem, order)
+}
+
+pub spec fn reward_of(problem: Problem, order: [Size]) -> Int {
+  order.sum(index => problem.stops.get(index)?.reward else 0)
 }
 
 // Wherever a rewarding stop is inserted, it breaks the opening hours or the allowance.
