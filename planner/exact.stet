@@ -3,36 +3,48 @@
 // Being early never hurts, since the traveler can wait. So for each set of visited stops and each
 // last stop, only the soonest time of leaving matters.
 
-import ./problem { Problem, max_time }
-import ./subset { Subset, includes, max_stops, reward_of, with_stop, without_stop }
+part proofs/exact
+
+import ./problem { Problem, Time, max_time }
+import ./rules
+import ./subset { Member, StopCount, Subset, holds, includes, minus, plus, with_stop, without_stop }
 import ./timetable { Progress, set_out }
 
 const unreached = max_time + 1
 
-type Table { stop_count: Size, soonest: List<Int> }
+type Entry = Int where 0 <= it <= unreached
+
+type Table { stop_count: StopCount, soonest: List<Entry> }
+  claim @soonest.size == @stop_count << @stop_count
 
 // A way to end the round, and what it earns. `last` is none if no stop is visited.
-data Ending { visited: Subset, last: Size?, reward: Int, finishes: Int }
+data Ending { visited: Subset, last: Member?, reward: Int, finishes: Int }
 
 // The order that earns the most, and of those ends soonest. Returns none if no round is possible.
 pub fn best_order(problem: Problem) -> List<Size>? {
-  require problem.stops.size <= max_stops
+  require problem.stops.size <= subset.max_stops
+  claim if result is some(order) { rules.is_feasible(problem, order) }
 
   times = Table.of(problem)
   times.order_of(problem, try times.best_ending(problem))
 }
 
 fn Table.of(problem: Problem) -> Table {
+  claim result.stop_count == problem.stops.size
+  claim result.is_traceable(problem, 1 << result.stop_count)
+
   stop_count = problem.stops.size
   var times = Table { stop_count, soonest: List.filled(stop_count << stop_count, unreached) }
-  times.go_on(problem, 0, set_out(problem))
+  times.go_on(problem, 0, none)
 
   // A subset's number is lower than its supersets', so its times are final when its turn comes.
   for visited in 1..1 << stop_count {
+    invariant times.stop_count == stop_count and times.is_traceable(problem, visited)
+
     for last in 0..stop_count {
-      if times.progress(problem, visited, last) is some(from) {
-        times.go_on(problem, visited, from)
-      }
+      invariant times.stop_count == stop_count and times.is_traceable(problem, visited)
+
+      times.go_on(problem, visited, last)
     }
   }
 
@@ -40,25 +52,59 @@ fn Table.of(problem: Problem) -> Table {
 }
 
 // Records each visit that could come next.
-fn Table.go_on(edit self, problem: Problem, visited: Subset, from: Progress) {
+fn Table.go_on(edit self, problem: Problem, visited: Subset, last: Member?) {
+  proved require @has_state(visited, last), @is_traceable(problem, visited)
+  claim @stop_count == old @stop_count and @is_traceable(problem, visited)
+
+  from = @progress(problem, visited, last) else return
   for stop in 0..@stop_count {
+    invariant @has_gone_on(old self, problem, visited, from, stop)
+
     if includes(visited, stop) { continue }
     next = from.visit(problem, stop) else continue
-    edit soonest = @soonest[with_stop(visited, stop) * @stop_count + stop]
-    soonest = min(soonest, next.time)
+    proof subset.adding_a_stop(@stop_count, visited, stop)
+    @record(with_stop(visited, stop), stop, next.time)
   }
+
+  proof stays_traceable(old self, self, problem, visited, last, from)
 }
 
-fn Table.progress(self, problem: Problem, visited: Subset, last: Size) -> Progress? {
-  time = @soonest[visited * @stop_count + last]
-  if time == unreached { none } else { Progress { place: problem.stops[last].place, time } }
+fn Table.record(edit self, visited: Subset, last: Member, time: Time) {
+  proved require @has_state(visited, last)
+  claim @stop_count == old @stop_count
+  claim every stops in 0..1 << @stop_count {
+    every stop in 0..@stop_count {
+      @entry(stops, stop)
+        == if stops == visited and stop == last {
+          min((old self).entry(stops, stop), time)
+        } else {
+          (old self).entry(stops, stop)
+        }
+    }
+  }
+
+  proof cells_are_apart(@stop_count, visited, last)
+  edit soonest = @soonest[visited * @stop_count + last]
+  soonest = min(soonest, time)
+}
+
+// The soonest that these stops can all be left, ending with `last`. That's none for setting out.
+fn Table.progress(self, problem: Problem, visited: Subset, last: Member?) -> Progress? {
+  proved require @has_state(visited, last)
+  claim result == @state(problem, visited, last)
+
+  stop = last else return if visited == 0 { set_out(problem) } else { none }
+  time = @soonest[visited * @stop_count + stop]
+  if time == unreached { none } else { Progress { place: problem.stops[stop].place, time } }
 }
 
 // Of endings that tie, the first wins, so a stop that brings nothing is left out.
 fn Table.best_ending(self, problem: Problem) -> Ending? {
+  claim if result is some(ending) { @allows(problem, ending) }
+
   var best: Ending? = none
   for visited in 0..1 << @stop_count {
-    reward = reward_of(problem, visited) else continue
+    reward = subset.reward_of(problem, visited) else continue
     if visited == 0 {
       finishes = set_out(problem).finish(problem)
       keep_better(edit best, problem, Ending { visited, last: none, reward, finishes })
@@ -84,16 +130,49 @@ fn keep_better(edit best: Ending?, problem: Problem, ending: Ending) {
 
 // Walks back through the table, finding at each step a stop from which the next one's time follows.
 fn Table.order_of(self, problem: Problem, ending: Ending) -> List<Size> {
+  proved require @stop_count == problem.stops.size, @is_traceable(problem, 1 << @stop_count)
+  proved require @allows(problem, ending)
+  claim rules.is_feasible(problem, result)
+  claim rules.reward_of(problem, result) == ending.reward
+  claim rules.finish_time(problem, result) == ending.finishes
+
   var order = List<Size>(), visited = ending.visited, last = ending.last
   while last is some(stop) {
+    invariant @has_state(visited, last) and @state(problem, visited, last) is not none
+    invariant every start: List<Size> {
+      if @is_way_to(problem, start, visited, last) {
+        @is_way_to(problem, start + order.reversed(), ending.visited, ending.last)
+      }
+    }
+
+    spec later = visited
+    spec rest = order.reversed()
     order.push(stop)
     reached = @progress(problem, visited, stop)
     visited = without_stop(visited, stop)
     last = none
     for previous in 0..@stop_count {
+      invariant @has_state(visited, last)
+      invariant @comes_from(problem, later, stop, last)
+        or (last is none
+          and every tried in 0..previous { not @comes_from(problem, later, stop, tried) })
+
       if @progress(problem, visited, previous)?.visit(problem, stop) == reached { last = previous }
+    }
+
+    prove @comes_from(problem, later, stop, last)
+    prove every start: List<Size> {
+      if @is_way_to(problem, start, visited, last) {
+        @is_way_to(problem, start + order.reversed(), ending.visited, ending.last)
+      }
+    } by {
+      way_goes_on(self, problem, start, later, stop, last)
+      prove start + order.reversed() == (start + [stop]) + rest
     }
   }
 
+  prove @is_way_to(problem, [], visited, last)
+  prove @is_way_to(problem, order.reversed(), ending.visited, ending.last)
+  proof subset.order_matches_subset(problem, order.reversed())
   order.reversed()
 }

@@ -18,6 +18,16 @@ pub spec fn all_hold(problem: Problem, round: Round) -> Bool {
     and explains_omissions(problem, order_of(round), round.finishes, round.omitted)
 }
 
+// Whether a round could take this order, and keep rules 1 to 4.
+pub spec fn is_feasible(problem: Problem, order: [Size]) -> Bool {
+  fits(problem, order) and has_required_stops(problem, order) and has_no_repeats(order)
+}
+
+// Whether an order keeps the opening hours and the allowance.
+pub spec fn fits(problem: Problem, order: [Size]) -> Bool {
+  finish_time(problem, order) is some(time) and time <= problem.departure + problem.allowance
+}
+
 pub spec fn order_of(round: Round) -> [Size] { round.visits.map(visit => visit.stop) }
 
 // Each visit, and the round itself, ends as soon as this order allows.
@@ -133,6 +143,10 @@ pub spec fn after_visit(problem: Problem, before: Progress?, index: Size) -> Pro
 }
 
 pub spec fn after_order(problem: Problem, order: [Size]) -> Progress? {
+  claim if result is not none {
+    every index in order { index < problem.stops.size }
+  }
+
   if order.size == 0 {
     return Progress { place: problem.start, time: problem.departure }
   }

@@ -1,0 +1,191 @@
+// Why the exact solver is right. A state is a subset of visited stops and the last of them, which
+// is none on setting out.
+//
+// The table is traceable: each of its times follows from another state's by one visit. So some
+// order really has that time.
+
+part of exact
+
+spec fn Table.has_state(self, visited: Int, last: Int?) -> Bool {
+  0 <= visited < 1 << @stop_count and if last is some(stop) { 0 <= stop < @stop_count }
+}
+
+spec fn cell(stop_count: Int, visited: Int, last: Int) -> Int {
+  opaque
+
+  visited * stop_count + last
+}
+
+spec fn Table.entry(self, visited: Int, last: Int) -> Entry {
+  @soonest.get(cell(@stop_count, visited, last)) else unreached
+}
+
+// This is `Table.progress`, with a value for any numbers.
+spec fn Table.state(self, problem: Problem, visited: Int, last: Int?) -> Progress? {
+  stop = last else return if visited == 0 { set_out(problem) } else { none }
+  time = @entry(visited, stop)
+  if time == unreached {
+    none
+  } else {
+    Progress { place: (try problem.stops.get(stop)).place, time }
+  }
+}
+
+proof fn cells_are_apart(stop_count: StopCount, visited: Int, last: Int) {
+  require 0 <= visited < 1 << stop_count, 0 <= last < stop_count
+  claim cell(stop_count, visited, last) == visited * stop_count + last
+  claim 0 <= cell(stop_count, visited, last) < stop_count << stop_count
+  claim every stops in 0..1 << stop_count {
+    every stop in 0..stop_count {
+      if cell(stop_count, stops, stop) == cell(stop_count, visited, last) {
+        stops == visited and stop == last
+      }
+    }
+  }
+}
+
+// Whether this is the earlier table, with the visits from one state to the first `done` stops.
+spec fn Table.has_gone_on(
+  self,
+  earlier: Table,
+  problem: Problem,
+  visited: Int,
+  from: Progress,
+  done: Int,
+) -> Bool {
+  @stop_count == earlier.stop_count and every stops in 0..1 << @stop_count {
+    every stop in 0..@stop_count {
+      @entry(stops, stop)
+        == if stop < done and not holds(visited, stop) and stops == plus(visited, stop) {
+          min(earlier.entry(stops, stop), time_after(problem, from, stop))
+        } else {
+          earlier.entry(stops, stop)
+        }
+    }
+  }
+}
+
+spec fn time_after(problem: Problem, from: Progress?, stop: Size) -> Int {
+  opaque
+
+  if rules.after_visit(problem, from, stop) is some(next) { Int(next.time) } else { unreached }
+}
+
+// Whether each time in the table follows from a state whose subset is at most `up_to`.
+spec fn Table.is_traceable(self, problem: Problem, up_to: Int) -> Bool {
+  every visited in 0..1 << @stop_count {
+    every last in 0..@stop_count {
+      if @entry(visited, last) != unreached {
+        0 <= minus(visited, last) <= up_to and @has_source(problem, visited, last)
+      }
+    }
+  }
+}
+
+spec fn Table.has_source(self, problem: Problem, visited: Int, last: Size) -> Bool {
+  @comes_from(problem, visited, last, none)
+    or any previous in 0..@stop_count { @comes_from(problem, visited, last, previous) }
+}
+
+// Whether a state's time is that of visiting its last stop straight after `previous`.
+spec fn Table.comes_from(self, problem: Problem, visited: Int, last: Size, previous: Int?) -> Bool {
+  before = minus(visited, last)
+  0 <= before < visited
+    and not holds(before, last)
+    and plus(before, last) == visited
+    and @entry(visited, last) == time_after(problem, @state(problem, before, previous), last)
+}
+
+// Going on from a subset changes only higher ones, so no time loses its source.
+proof fn stays_traceable(
+  earlier: Table,
+  later: Table,
+  problem: Problem,
+  visited: Int,
+  last: Int?,
+  from: Progress,
+) {
+  require earlier.has_state(visited, last), earlier.state(problem, visited, last) == from
+  require earlier.is_traceable(problem, visited)
+  require later.has_gone_on(earlier, problem, visited, from, earlier.stop_count)
+  claim later.is_traceable(problem, visited)
+
+  lower_subsets_stay(earlier, later, problem, visited, from)
+  prove every stops in 0..1 << later.stop_count {
+    every stop in 0..later.stop_count {
+      if later.entry(stops, stop) != unreached {
+        0 <= minus(stops, stop) <= visited and later.has_source(problem, stops, stop)
+      }
+    }
+  } by {
+    if later.entry(stops, stop) == earlier.entry(stops, stop) {
+      prove earlier.has_source(problem, stops, stop)
+      prove every previous in 0..later.stop_count {
+        if earlier.comes_from(problem, stops, stop, previous) {
+          later.comes_from(problem, stops, stop, previous)
+        }
+      }
+    } else {
+      subset.adding_a_stop(later.stop_count, visited, stop)
+      prove later.comes_from(problem, stops, stop, last)
+    }
+  }
+}
+
+proof fn lower_subsets_stay(
+  earlier: Table,
+  later: Table,
+  problem: Problem,
+  visited: Int,
+  from: Progress,
+) {
+  require earlier.has_state(visited, none)
+  require later.has_gone_on(earlier, problem, visited, from, earlier.stop_count)
+  claim every stops in 0..=visited {
+    every stop in 0..later.stop_count { later.entry(stops, stop) == earlier.entry(stops, stop) }
+  } by {
+    if not holds(visited, stop) { subset.adding_a_stop(later.stop_count, visited, stop) }
+  }
+}
+
+// Whether an order reaches a state, at just the table's time.
+spec fn Table.is_way_to(self, problem: Problem, order: [Size], visited: Int, last: Int?) -> Bool {
+  opaque
+
+  rules.has_no_repeats(order)
+    and subset.subset_of(order) == visited
+    and rules.after_order(problem, order) is not none
+    and rules.after_order(problem, order) == @state(problem, visited, last)
+}
+
+proof fn way_goes_on(
+  times: Table,
+  problem: Problem,
+  order: [Size],
+  visited: Int,
+  last: Size,
+  previous: Int?,
+) {
+  require times.stop_count == problem.stops.size, times.has_state(visited, last)
+  require times.entry(visited, last) != unreached,
+    times.comes_from(problem, visited, last, previous)
+  require times.is_way_to(problem, order, minus(visited, last), previous)
+  claim order.size < visited and times.is_way_to(problem, order + [last], visited, last)
+
+  subset.order_matches_subset(problem, order)
+  prove (order + [last])[..order.size] == order
+}
+
+// Whether an ending's figures are the table's, and keep the allowance and the required stops.
+spec fn Table.allows(self, problem: Problem, ending: Ending) -> Bool {
+  @has_state(ending.visited, ending.last)
+    and @finish_from(problem, ending.visited, ending.last) == ending.finishes
+    and ending.reward == subset.earnings(problem, ending.visited, problem.stops.size)
+}
+
+// When the round ends if it goes straight on from a state, or none if that breaks a rule.
+spec fn Table.finish_from(self, problem: Problem, visited: Int, last: Int?) -> Int? {
+  from = try @state(problem, visited, last)
+  time = from.time + rules.journey_to_finish(problem, from.place)
+  if time <= problem.deadline() and subset.has_required(problem, visited) { time } else { none }
+}
