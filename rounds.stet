@@ -68,7 +68,7 @@ pub fn plan(problem: Problem, options: Options = Options {}) -> Round fails Inva
 
   // The answer is certain for a small problem, and never called so for a large one.
   claim if succeeds { result.is_exact == is_small }
-  claim if fails NoRound.impossible { is_small }
+  claim if fails NoRound.impossible { is_small and rules.is_impossible(problem) }
   claim if fails NoRound.not_found { not is_small }
 
   problems.validate(problem)

@@ -23,15 +23,30 @@ data Ending { visited: Subset, last: Member?, reward: Int, finishes: Int }
 // The order that earns the most, and of those ends soonest. Returns none if no round is possible.
 pub fn best_order(problem: Problem) -> List<Size>? {
   require problem.stops.size <= subset.max_stops
-  claim if result is some(order) { rules.is_feasible(problem, order) }
+  claim match result {
+    some(order) => rules.is_feasible(problem, order)
+      and rules.finish_time(problem, order) is some(time)
+      and rules.is_unbeaten(problem, rules.reward_of(problem, order), time)
+    none => rules.is_impossible(problem)
+  }
 
   times = Table.of(problem)
-  times.order_of(problem, try times.best_ending(problem))
+  best = times.best_ending(problem)
+  prove every order: List<Size> {
+    if rules.is_feasible(problem, order) {
+      is_matched(best, rules.reward_of(problem, order), rules.finish_time(problem, order))
+    }
+  } by {
+    no_order_does_better(times, problem, best, order)
+  }
+
+  times.order_of(problem, try best)
 }
 
 fn Table.of(problem: Problem) -> Table {
   claim result.stop_count == problem.stops.size
   claim result.is_traceable(problem, 1 << result.stop_count)
+  claim result.is_settled_below(problem, 1 << result.stop_count)
 
   stop_count = problem.stops.size
   var times = Table { stop_count, soonest: List.filled(stop_count << stop_count, unreached) }
@@ -40,9 +55,12 @@ fn Table.of(problem: Problem) -> Table {
   // A subset's number is lower than its supersets', so its times are final when its turn comes.
   for visited in 1..1 << stop_count {
     invariant times.stop_count == stop_count and times.is_traceable(problem, visited)
+    invariant times.is_settled_below(problem, visited)
 
     for last in 0..stop_count {
       invariant times.stop_count == stop_count and times.is_traceable(problem, visited)
+      invariant times.is_settled_below(problem, visited)
+      invariant every done in 0..last { times.is_settled(problem, visited, done) }
 
       times.go_on(problem, visited, last)
     }
@@ -55,6 +73,8 @@ fn Table.of(problem: Problem) -> Table {
 fn Table.go_on(edit self, problem: Problem, visited: Subset, last: Member?) {
   proved require @has_state(visited, last), @is_traceable(problem, visited)
   claim @stop_count == old @stop_count and @is_traceable(problem, visited)
+  claim @is_settled(problem, visited, last)
+  claim @keeps_settled(old self, problem, visited)
 
   from = @progress(problem, visited, last) else return
   for stop in 0..@stop_count {
@@ -67,6 +87,7 @@ fn Table.go_on(edit self, problem: Problem, visited: Subset, last: Member?) {
   }
 
   proof stays_traceable(old self, self, problem, visited, last, from)
+  proof becomes_settled(old self, self, problem, visited, last, from)
 }
 
 fn Table.record(edit self, visited: Subset, last: Member, time: Time) {
@@ -101,9 +122,13 @@ fn Table.progress(self, problem: Problem, visited: Subset, last: Member?) -> Pro
 // Of endings that tie, the first wins, so a stop that brings nothing is left out.
 fn Table.best_ending(self, problem: Problem) -> Ending? {
   claim if result is some(ending) { @allows(problem, ending) }
+  claim every visited in 0..1 << @stop_count { @has_no_better(problem, visited, result) }
 
   var best: Ending? = none
   for visited in 0..1 << @stop_count {
+    invariant if best is some(ending) { @allows(problem, ending) }
+    invariant every done in 0..visited { @has_no_better(problem, done, best) }
+
     reward = subset.reward_of(problem, visited) else continue
     if visited == 0 {
       finishes = set_out(problem).finish(problem)
@@ -111,6 +136,13 @@ fn Table.best_ending(self, problem: Problem) -> Ending? {
     }
 
     for last in 0..@stop_count {
+      invariant if best is some(ending) { @allows(problem, ending) }
+      invariant every done in 0..visited { @has_no_better(problem, done, best) }
+      invariant is_matched(best, reward, @finish_from(problem, visited, none))
+      invariant every done in 0..last {
+        is_matched(best, reward, @finish_from(problem, visited, done))
+      }
+
       finishes = @progress(problem, visited, last)?.finish(problem) else continue
       keep_better(edit best, problem, Ending { visited, last, reward, finishes })
     }

@@ -23,6 +23,23 @@ pub spec fn is_feasible(problem: Problem, order: [Size]) -> Bool {
   fits(problem, order) and has_required_stops(problem, order) and has_no_repeats(order)
 }
 
+// Rule 7: no order earns more than this, and none that earns as much ends sooner.
+pub spec fn is_unbeaten(problem: Problem, reward: Int, finishes: Int) -> Bool {
+  every order: List<Size> {
+    if is_feasible(problem, order) and finish_time(problem, order) is some(time) {
+      is_as_good(reward, finishes, reward_of(problem, order), time)
+    }
+  }
+}
+
+pub spec fn is_as_good(reward: Int, finishes: Int, other_reward: Int, other_finishes: Int) -> Bool {
+  reward > other_reward or (reward == other_reward and finishes <= other_finishes)
+}
+
+pub spec fn is_impossible(problem: Problem) -> Bool {
+  every order: List<Size> { not is_feasible(problem, order) }
+}
+
 // Whether an order keeps the opening hours and the allowance.
 pub spec fn fits(problem: Problem, order: [Size]) -> Bool {
   finish_time(problem, order) is some(time) and time <= problem.departure + problem.allowance

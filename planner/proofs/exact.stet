@@ -3,6 +3,9 @@
 //
 // The table is traceable: each of its times follows from another state's by one visit. So some
 // order really has that time.
+//
+// The table is also settled: no visit from any state would improve another's time. So no order is
+// sooner than the table says.
 
 part of exact
 
@@ -188,4 +191,105 @@ spec fn Table.finish_from(self, problem: Problem, visited: Int, last: Int?) -> I
   from = try @state(problem, visited, last)
   time = from.time + rules.journey_to_finish(problem, from.place)
   if time <= problem.deadline() and subset.has_required(problem, visited) { time } else { none }
+}
+
+// Whether the table has taken in each visit that could follow a state.
+spec fn Table.is_settled(self, problem: Problem, visited: Int, last: Int?) -> Bool {
+  opaque
+
+  every stop in 0..@stop_count {
+    holds(visited, stop)
+      or @entry(plus(visited, stop), stop)
+        <= time_after(problem, @state(problem, visited, last), stop)
+  }
+}
+
+spec fn Table.is_settled_below(self, problem: Problem, limit: Int) -> Bool {
+  @is_settled(problem, 0, none) and every visited in 1..limit {
+    every last in 0..@stop_count { @is_settled(problem, visited, last) }
+  }
+}
+
+spec fn Table.keeps_settled(self, earlier: Table, problem: Problem, up_to: Int) -> Bool {
+  (if earlier.is_settled(problem, 0, none) { @is_settled(problem, 0, none) })
+    and every visited in 1..=up_to {
+      every last in 0..@stop_count {
+        if earlier.is_settled(problem, visited, last) { @is_settled(problem, visited, last) }
+      }
+    }
+}
+
+proof fn becomes_settled(
+  earlier: Table,
+  later: Table,
+  problem: Problem,
+  visited: Int,
+  last: Int?,
+  from: Progress,
+) {
+  require earlier.has_state(visited, last), earlier.state(problem, visited, last) == from
+  require later.has_gone_on(earlier, problem, visited, from, earlier.stop_count)
+  claim later.is_settled(problem, visited, last)
+  claim later.keeps_settled(earlier, problem, visited)
+
+  lower_subsets_stay(earlier, later, problem, visited, from)
+  prove every stops in 0..=visited {
+    every stop in 0..later.stop_count {
+      if not holds(stops, stop) { later.has_state(plus(stops, stop), stop) }
+    }
+  } by {
+    subset.adding_a_stop(later.stop_count, stops, stop)
+  }
+}
+
+spec fn last_of(order: [Size]) -> Int? {
+  if order.size == 0 { none } else { order[order.size - 1] }
+}
+
+proof fn no_order_is_sooner(times: Table, problem: Problem, order: [Size]) {
+  require times.stop_count == problem.stops.size,
+    times.is_settled_below(problem, 1 << times.stop_count)
+  require rules.has_no_repeats(order), rules.after_order(problem, order) is not none
+  claim rules.after_order(problem, order) is some(actual)
+    and times.state(problem, subset.subset_of(order), last_of(order)) is some(soonest)
+    and soonest.place == actual.place
+    and soonest.time <= actual.time
+
+  if order.last() is some(last) {
+    before = order[..order.size - 1]
+    visited = subset.subset_of(before)
+    no_order_is_sooner(times, problem, before)
+    subset.order_matches_subset(problem, before)
+    prove times.is_settled(problem, visited, last_of(before))
+    prove not holds(visited, last)
+    prove time_after(problem, times.state(problem, visited, last_of(before)), last)
+      <= time_after(problem, rules.after_order(problem, before), last)
+  }
+}
+
+// Whether `best` is at least as good as a round with this reward and finish, if there is one.
+spec fn is_matched(best: Ending?, reward: Int, finishes: Int?) -> Bool {
+  if finishes is some(time) {
+    best is some(ending) and rules.is_as_good(ending.reward, ending.finishes, reward, time)
+  }
+}
+
+spec fn Table.has_no_better(self, problem: Problem, visited: Int, best: Ending?) -> Bool {
+  reward = subset.earnings(problem, visited, problem.stops.size)
+  is_matched(best, reward, @finish_from(problem, visited, none)) and every last in 0..@stop_count {
+    is_matched(best, reward, @finish_from(problem, visited, last))
+  }
+}
+
+proof fn no_order_does_better(times: Table, problem: Problem, best: Ending?, order: [Size]) {
+  require times.stop_count == problem.stops.size,
+    times.is_settled_below(problem, 1 << times.stop_count)
+  require every visited in 0..1 << times.stop_count { times.has_no_better(problem, visited, best) }
+  require rules.is_feasible(problem, order)
+  claim is_matched(best, rules.reward_of(problem, order), rules.finish_time(problem, order))
+
+  no_order_is_sooner(times, problem, order)
+  subset.order_matches_subset(problem, order)
+  prove subset.has_required(problem, subset.subset_of(order))
+  prove times.has_no_better(problem, subset.subset_of(order), best)
 }
