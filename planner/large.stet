@@ -1,18 +1,25 @@
 // Solves a large problem in two stages: it fits in the required stops, and then seeks rewards.
 
+part proofs/large
+
 import ./exact
 import ./problem { Problem, Stop, Travel, max_time }
 import ./route { Route }
+import ./rules
 import ./search
 
 // Returns none if it finds no round, which doesn't show that there isn't one.
 pub fn good_order(problem: Problem, exact_up_to: Size, attempts: Size, seed: Int) -> List<Size>? {
+  claim if result is some(order) { rules.is_feasible(problem, order) }
+
   first = try first_route(problem, exact_up_to, attempts, seed)
   search.improve(problem, first, attempts, seed, _ => false).order
 }
 
 // Any route that has every required stop.
 fn first_route(problem: Problem, exact_up_to: Size, attempts: Size, seed: Int) -> Route? {
+  claim if result is some(route) { route.is_feasible(problem) }
+
   required = problem.stops_where(stop => stop.is_required)
   alone = Problem { ..problem, stops: required.map(index => problem.stops[index]) }
   found = if required.size <= exact_up_to {
@@ -22,7 +29,11 @@ fn first_route(problem: Problem, exact_up_to: Size, attempts: Size, seed: Int) -
   }
 
   order = match found {
-    some(picks) => picks.map(pick => required[pick])
+    some(picks) => {
+      picked = picks.map(pick => required[pick])
+      proof picked_stops_are_feasible(problem, alone, required, picks, picked)
+      picked
+    }
     none if required.size == problem.stops.size => return none
     // The way through an optional stop may be quicker than the direct one.
     none => try gather(with_short_legs(problem), attempts, seed)
@@ -34,11 +45,14 @@ fn first_route(problem: Problem, exact_up_to: Size, attempts: Size, seed: Int) -
 // Searches with a reward for just the required stops. The allowance is lifted, so that a route
 // which has them all but takes too long can be shortened bit by bit.
 fn gather(problem: Problem, attempts: Size, seed: Int) -> List<Size>? {
+  claim if result is some(order) { rules.is_feasible(problem, order) }
+
   stops =
     problem.stops.map(stop => Stop { ..stop, reward: Int(stop.is_required), is_required: false })
   relaxed = Problem { ..problem, stops, allowance: max_time }
   empty = Route.of(relaxed, []) else panic("one journey took more than max_time")
   best = search.improve(relaxed, empty, attempts, seed, route => is_gathered(problem, route))
+  proof rewards_do_not_change_times(problem, relaxed, best.order)
   if is_gathered(problem, best) { best.order } else { none }
 }
 

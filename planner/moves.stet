@@ -12,6 +12,9 @@ data Offer { candidate: Size, delay: Int, worth: F64 }
 
 // Inserts candidates while they fit, those with the most weight for their delay first.
 internal fn fill(problem: Problem, edit route: Route, candidates: [Candidate]) {
+  proved require route.is_feasible(problem)
+  claim route.is_feasible(problem)
+
   var offers = Offers { queue: Heap(), delays: List.filled(candidates.size, none) }
   for index, candidate in candidates {
     if route.has(candidate.stop) { continue }
@@ -20,6 +23,8 @@ internal fn fill(problem: Problem, edit route: Route, candidates: [Candidate]) {
   }
 
   while offers.take_best() is some(offer) {
+    invariant route.is_feasible(problem)
+
     chosen = candidates[offer.candidate]
     if route.has(chosen.stop) { continue }
     slot = route.cheapest_slot(problem, chosen.stop) else continue
@@ -66,6 +71,8 @@ fn is_better(a: Offer, b: Offer) -> Bool { a.worth > b.worth }
 // Brings a stop into the route, whatever its reward, in exchange for a run of the stops around it.
 // Those may include required ones. Returns none if it finds no room.
 internal fn exchange(problem: Problem, route: Route, newcomer: Size) -> Route? {
+  claim if result is some(changed) { changed.is_for(problem) }
+
   center = handiest_position(problem, route, newcomer)
   var reach = 0
   loop {
@@ -96,8 +103,13 @@ fn handiest_position(problem: Problem, route: Route, stop: Size) -> Size {
 
 // Drops each optional stop that earns nothing, unless the route is worse off without it.
 internal fn drop_useless(problem: Problem, edit route: Route) {
+  proved require route.is_feasible(problem)
+  claim route.is_feasible(problem)
+
   var position = 0
   while route.order.get(position) is some(index) {
+    invariant route.is_feasible(problem)
+
     position += 1
     stop = problem.stops[index]
     if stop.reward > 0 or stop.is_required { continue }
@@ -111,10 +123,17 @@ internal fn drop_useless(problem: Problem, edit route: Route) {
 // Reverses runs of visits where that saves time, which undoes crossed legs. It only tries a run
 // that would then begin with a neighbor of the stop before it.
 internal fn untangle(problem: Problem, edit route: Route, neighbors: [List<Size>]) {
+  proved require route.is_feasible(problem)
+  claim route.is_feasible(problem)
+
   var positions = positions_in(problem, route)
   for first in 0..route.order.size {
+    invariant route.is_feasible(problem)
+
     // No stop comes before the first, so the first's own neighbors stand in.
     for neighbor in neighbors[route.order[max(first - 1, 0)]] {
+      invariant route.is_feasible(problem)
+
       last = positions[neighbor] else continue
       if last <= first or not is_quicker_reversed(problem, route, first, last) { continue }
       var order = copy route.order

@@ -2,6 +2,7 @@
 // lack a required stop, and it can test an insertion without timing the rest of the round again.
 
 import ./problem { Problem, Stop }
+import ./rules
 import ./timetable { Progress, set_out }
 
 internal type Route {
@@ -12,6 +13,23 @@ internal type Route {
   pub readonly finishes: Int,
   is_visited: List<Bool>,
 }
+  claim rules.has_no_repeats(@order)
+  claim every stop in @order { stop < @is_visited.size and @is_visited[stop] }
+  claim every stop in 0..@is_visited.size {
+    if @is_visited[stop] { @order.has(stop) }
+  }
+
+// Whether the route keeps this problem's opening hours and allowance, and its figures are right.
+internal spec fn Route.is_for(self, problem: Problem) -> Bool {
+  rules.fits(problem, @order)
+    and rules.finish_time(problem, @order) == @finishes
+    and rules.reward_of(problem, @order) == @reward
+    and @is_visited.size == problem.stops.size
+}
+
+internal spec fn Route.is_feasible(self, problem: Problem) -> Bool {
+  @is_for(problem) and rules.has_required_stops(problem, @order)
+}
 
 // An arrival after `latest_arrival` would break a limit somewhere in the rest of the round.
 internal data Leg { from: Progress, arrives: Int, latest_arrival: Int }
@@ -21,11 +39,21 @@ internal data Slot { position: Size, delay: Int }
 
 // Returns none if the order breaks the opening hours or the allowance.
 internal fn Route.of(problem: Problem, take order: List<Size>) -> Route? {
+  proved require rules.has_no_repeats(order)
+  claim (result is not none) == rules.fits(problem, order)
+  claim if result is some(route) { route.order == order and route.is_for(problem) }
+
   deadline = problem.deadline()
   var legs = List<Leg>(), from = set_out(problem), reward = 0
   var is_visited = List.filled(problem.stops.size, false)
   legs.reserve(order.size + 1)
-  for index in order {
+  for done, index in order {
+    invariant rules.after_order(problem, order[..done]) == from
+    invariant rules.reward_of(problem, order[..done]) == reward
+    invariant is_visited.size == problem.stops.size
+    invariant every other in 0..is_visited.size { is_visited[other] == order[..done].has(other) }
+
+    proof rules.closed_stop_spoils_order(problem, order, done + 1)
     stop = problem.stops[index]
     arrives = from.time + problem.travel.time(from.place, stop.place)
     legs.push(Leg { from, arrives, latest_arrival: deadline })
@@ -58,7 +86,11 @@ fn latest_begin(stop: Stop, leave_by: Int) -> Int {
   latest
 }
 
-internal fn Route.has(self, stop: Size) -> Bool { @is_visited[stop] }
+internal fn Route.has(self, stop: Size) -> Bool {
+  claim result == @order.has(stop)
+
+  @is_visited[stop]
+}
 
 internal fn Route.omitted(self) -> List<Size> {
   var omitted = List<Size>()
@@ -102,7 +134,10 @@ internal fn Route.cheapest_slot(self, problem: Problem, stop: Size) -> Slot? {
 
 internal fn Route.insert(edit self, problem: Problem, stop: Size, slot: Slot) {
   require not @has(stop)
+  claim @is_for(problem) and @order == rules.inserted(old @order, slot.position, stop)
+  claim @order.has(stop) and every other in old @order { @order.has(other) }
 
+  proof rules.inserting_adds_just_the_stop(@order, slot.position, stop)
   var order = copy @order
   order.insert(slot.position, stop)
   self = Route.of(problem, order) else panic("a stop didn't fit its slot")
@@ -110,5 +145,9 @@ internal fn Route.insert(edit self, problem: Problem, stop: Size, slot: Slot) {
 
 // Returns none if the rest no longer fits, as can happen when a dropped stop was a shortcut.
 internal fn Route.without(self, problem: Problem, dropped: [Size]) -> Route? {
+  claim if result is some(rest) {
+    rest.is_for(problem) and rest.order == @order.filter(stop => not dropped.has(stop))
+  }
+
   Route.of(problem, @order.filter(stop => not dropped.has(stop)))
 }

@@ -171,6 +171,15 @@ pub spec fn after_order(problem: Problem, order: [Size]) -> Progress? {
   after_visit(problem, after_order(problem, order[..order.size - 1]), order[order.size - 1])
 }
 
+pub proof fn closed_stop_spoils_order(problem: Problem, order: [Size], done: Int) {
+  require 0 <= done <= order.size
+  claim if after_order(problem, order[..done]) is none { after_order(problem, order) is none }
+
+  if done < order.size {
+    closed_stop_spoils_order(problem, order[..order.size - 1], done)
+  }
+}
+
 // The soonest that a round in this order can end, or none if it can't keep the opening hours.
 pub spec fn finish_time(problem: Problem, order: [Size]) -> Int? {
   last = try after_order(problem, order)
@@ -227,6 +236,12 @@ pub spec fn can_be_made(problem: Problem, from: Progress, visit: Visit) -> Bool 
 
 pub spec fn inserted(order: [Size], position: Int, stop: Size) -> [Size] {
   if 0 <= position <= order.size { order[..position] + [stop] + order[position..] } else { order }
+}
+
+pub proof fn inserting_adds_just_the_stop(order: [Size], position: Int, stop: Size) {
+  require has_no_repeats(order), not order.has(stop)
+  claim has_no_repeats(inserted(order, position, stop))
+  claim every other in order { inserted(order, position, stop).has(other) }
 }
 
 // Whether this insertion of the stop ends the round soonest, and has the right times. It may only

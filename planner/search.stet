@@ -26,6 +26,9 @@ type Search {
   typical_reward: F64,
   rng: random.Rng,
 }
+  claim every index, stop in @problem.stops {
+    if stop.is_required { @required.has(index) }
+  }
 
 // Returns the best route that it finds, stopping early if one `is_enough`. The first route has to
 // have every required stop, and so will the result.
@@ -36,12 +39,18 @@ internal fn improve(
   seed: Int,
   is_enough: fn(Route) -> Bool,
 ) -> Route {
+  proved require first.is_feasible(problem)
+  claim result.is_feasible(problem)
+
   if problem.stops.is_empty() { return first }
   var search = Search.new(problem, seed), best = first
   top_up(problem, edit best)
 
   var current = best
   for attempt in 0..attempts {
+    invariant identical(search.problem, problem)
+    invariant best.is_feasible(problem) and current.is_feasible(problem)
+
     if is_enough(best) { break }
     next = search.vary(current) else continue
     if next.beats(best) { best = next }
@@ -53,6 +62,9 @@ internal fn improve(
 }
 
 fn top_up(problem: Problem, edit route: Route) {
+  proved require route.is_feasible(problem)
+  claim route.is_feasible(problem)
+
   candidates = problem
     .stops_where(stop => stop.reward > 0)
     .map(stop => Candidate { stop, weight: F64(problem.stops[stop].reward) })
@@ -88,13 +100,18 @@ fn nearest_to(problem: Problem, stop: Size) -> List<Size> {
 
 // Makes one attempt. Returns none if it broke a limit, or lost a required stop.
 fn Search.vary(edit self, route: Route) -> Route? {
+  claim if result is some(varied) { varied.is_feasible(@problem) }
+
   omitted = route.omitted()
   var (next, focus) = try @disturb(route, omitted)
   dropped = route.order.filter(stop => not next.has(stop))
 
   var missing = @required.filter(stop => not next.has(stop))
   @rng.shuffle(edit missing)
-  for stop in missing {
+  for done, stop in missing {
+    invariant next.is_for(@problem)
+    invariant every index in @required { next.order.has(index) or missing[done..].has(index) }
+
     next.insert(@problem, stop, try next.cheapest_slot(@problem, stop))
   }
 
@@ -109,6 +126,8 @@ fn Search.vary(edit self, route: Route) -> Route? {
 
 // Picks a stop, and either brings it in or drops it along with some others. Returns that stop too.
 fn Search.disturb(edit self, route: Route, omitted: [Size]) -> (Route, Size)? {
+  claim if result is some((changed, _)) { changed.is_for(@problem) }
+
   if (route.order.is_empty() or @rng.chance(0.3)) and @rng.choice(omitted) is some(newcomer) {
     return (try moves.exchange(@problem, route, newcomer), newcomer)
   }

@@ -1,0 +1,76 @@
+// The required stops are fitted in on variations of the problem. This shows that what's found there
+// holds for the problem itself.
+
+part of large
+
+spec fn has_same_ends(a: Problem, b: Problem) -> Bool {
+  a.start == b.start and a.finish == b.finish and a.departure == b.departure
+}
+
+spec fn is_timed_alike(a: Stop, b: Stop) -> Bool {
+  a.place == b.place and a.visit_length == b.visit_length and a.hours == b.hours
+}
+
+proof fn rewards_do_not_change_times(problem: Problem, relaxed: Problem, order: [Size]) {
+  require has_same_ends(problem, relaxed), identical(problem.travel, relaxed.travel)
+  require problem.stops.size == relaxed.stops.size
+  require every index, stop in problem.stops { is_timed_alike(stop, relaxed.stops[index]) }
+  claim rules.after_order(problem, order) == rules.after_order(relaxed, order)
+
+  if order.size > 0 {
+    rewards_do_not_change_times(problem, relaxed, order[..order.size - 1])
+  }
+}
+
+// Whether `alone` is the problem with just the stops at these indexes.
+spec fn is_cut_down(problem: Problem, alone: Problem, kept: [Size]) -> Bool {
+  has_same_ends(problem, alone)
+    and identical(problem.travel, alone.travel)
+    and problem.allowance == alone.allowance
+    and alone.stops.size == kept.size
+    and every pick, index in kept {
+      index < problem.stops.size and identical(alone.stops[pick], problem.stops[index])
+    }
+}
+
+// Whether `order` is `picks`, with each stop given its index in the whole problem.
+spec fn is_renumbered(kept: [Size], picks: [Size], order: [Size]) -> Bool {
+  order.size == picks.size and every position, pick in picks { kept.get(pick) == order[position] }
+}
+
+proof fn picked_stops_keep_their_times(
+  problem: Problem,
+  alone: Problem,
+  kept: [Size],
+  picks: [Size],
+  order: [Size],
+) {
+  require is_cut_down(problem, alone, kept), is_renumbered(kept, picks, order)
+  claim rules.after_order(problem, order) == rules.after_order(alone, picks)
+
+  if order.size > 0 {
+    picked_stops_keep_their_times(
+      problem,
+      alone,
+      kept,
+      picks[..picks.size - 1],
+      order[..order.size - 1],
+    )
+  }
+}
+
+proof fn picked_stops_are_feasible(
+  problem: Problem,
+  alone: Problem,
+  required: [Size],
+  picks: [Size],
+  order: [Size],
+) {
+  require is_cut_down(problem, alone, required), is_renumbered(required, picks, order)
+  require rules.has_no_repeats(required), rules.has_required_stops(problem, required)
+  require rules.is_feasible(alone, picks), every stop in alone.stops { stop.is_required }
+  claim rules.is_feasible(problem, order)
+
+  picked_stops_keep_their_times(problem, alone, required, picks, order)
+  prove every pick, index in required { order.has(index) } by { prove picks.has(pick) }
+}
