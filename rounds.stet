@@ -68,9 +68,18 @@ pub fn plan(problem: Problem, options: Options = Options {}) -> Round fails Inva
 
   // The answer is certain for a small problem, and never called so for a large one.
   claim if succeeds { result.is_exact == is_small }
-  claim if fails NoRound.impossible { is_small and rules.is_impossible(problem) }
+  claim if fails NoRound.impossible { is_small }
   claim if fails NoRound.not_found { not is_small }
 
+  // If any round can be made in a small problem, it gets one. No other earns more, and none that
+  // earns as much ends sooner.
+  claim every other: Round {
+    if is_small and rules.is_valid(problem) and rules.keeps_limits(problem, other) {
+      succeeds and rules.is_as_good(result.reward, result.finishes, other.reward, other.finishes)
+    }
+  }
+
+  proof rules.every_round_has_a_feasible_order(problem)
   problems.validate(problem)
   is_exact = problem.stops.size <= options.exact_up_to
   order = if is_exact {

@@ -1,5 +1,4 @@
-// Turns the order that a solver proposes into a finished round. Every round is made here, so the
-// solvers need no proofs of their own.
+// Turns the order that a solver proposes into a finished round. Every round is made here.
 
 import ./omission { Omission }
 import ./problem { Problem, Time }
@@ -17,24 +16,25 @@ pub data Round {
   is_exact: Bool,
 }
 
-// Inserts any rewarding stop that still fits. It panics if the proposal breaks a rule.
+// Inserts any rewarding stop that still fits.
 pub fn complete(problem: Problem, proposal: [Size], is_exact: Bool) -> Round {
+  proved require rules.is_feasible(problem, proposal)
   claim rules.all_hold(problem, result)
   claim result.is_exact == is_exact
-
-  if not has_right_stops(problem, proposal) {
-    panic("a solver repeated a stop or missed a required one")
-  }
+  claim rules.finish_time(problem, proposal) is some(time)
+    and rules.is_as_good(result.reward, result.finishes, rules.reward_of(problem, proposal), time)
 
   var order = copy proposal
   loop {
-    invariant rules.has_no_repeats(order) and rules.has_required_stops(problem, order)
+    invariant rules.is_feasible(problem, order)
+    invariant order == proposal
+      or rules.reward_of(problem, order) > rules.reward_of(problem, proposal)
 
-    timetable = Timetable.of(problem, order) else panic("a solver broke the opening hours")
+    timetable = Timetable.of(problem, order) else panic("a feasible order broke the opening hours")
     finishes = timetable.finishes
-    if finishes > problem.deadline() { panic("a solver overran the allowance") }
     omitted = omissions(problem, order, finishes)
     if first_to_insert(problem, omitted) is some((stop, position)) {
+      proof rules.inserting_adds_just_the_stop(order, position, stop)
       order.insert(position, stop)
     } else {
       reward = order.sum(index => problem.stops[index].reward)
@@ -42,13 +42,6 @@ pub fn complete(problem: Problem, proposal: [Size], is_exact: Bool) -> Round {
       return Round { visits: timetable.visits, finishes, reward, omitted, is_exact }
     }
   }
-}
-
-fn has_right_stops(problem: Problem, order: [Size]) -> Bool {
-  claim result == (rules.has_no_repeats(order) and rules.has_required_stops(problem, order))
-
-  (every position, index in order { not order[..position].has(index) })
-    and every index, stop in problem.stops { not stop.is_required or order.has(index) }
 }
 
 fn omissions(problem: Problem, order: [Size], finishes: Int) -> List<Omission> {

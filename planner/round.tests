@@ -1,4 +1,3 @@
-import ./problem { Stop }
 import ./samples { shop, street }
 
 test "a proposal is topped up with the rewarding stops that fit" {
@@ -8,11 +7,4 @@ test "a proposal is topped up with the rewarding stops that fit" {
   expect round.omitted.map(omission => omission.stop) == [2, 3]
   expect round.omitted[0].insertion?.overrun == 0
   expect round.omitted[1].insertion?.overrun == 135
-}
-
-test "the check refuses a repeated stop and a missing one" {
-  problem = street([shop(1), Stop { ..shop(2), is_required: true }], 999)
-  expect has_right_stops(problem, [1])
-  expect not has_right_stops(problem, [1, 0, 1])
-  expect not has_right_stops(problem, [0])
 }

@@ -7,15 +7,33 @@ import ./problem { Invalid, Problem, Stop, Time }
 import ./round { Round }
 import ./timetable { Progress, Visit }
 
-// Rules 1 to 6 of NOTES.md, in the same order.
+// Rules 1 to 6 of NOTES.md.
 pub spec fn all_hold(problem: Problem, round: Round) -> Bool {
-  round.finishes <= problem.departure + problem.allowance
-    and can_be_followed(problem, round.visits, round.finishes)
+  keeps_limits(problem, round)
     and never_waits_needlessly(problem, round)
-    and has_required_stops(problem, order_of(round))
-    and counts_each_reward_once(problem, order_of(round), round.reward)
     and leaves_no_room(problem, order_of(round))
     and explains_omissions(problem, order_of(round), round.finishes, round.omitted)
+}
+
+// Whether someone could make this round, however they came by it, and however long they wait.
+pub spec fn keeps_limits(problem: Problem, round: Round) -> Bool {
+  round.finishes <= problem.departure + problem.allowance
+    and can_be_followed(problem, round.visits, round.finishes)
+    and has_required_stops(problem, order_of(round))
+    and counts_each_reward_once(problem, order_of(round), round.reward)
+}
+
+// So what's proved of every feasible order holds for every such round.
+pub proof fn every_round_has_a_feasible_order(problem: Problem) {
+  claim every round: Round {
+    if keeps_limits(problem, round) {
+      is_feasible(problem, order_of(round))
+        and finish_time(problem, order_of(round)) is some(time)
+        and time <= round.finishes
+    }
+  } by {
+    no_timetable_ends_sooner(problem, round.visits, round.finishes)
+  }
 }
 
 // Whether a round could take this order, and keep rules 1 to 4.

@@ -33,6 +33,7 @@ internal fn Progress.finish(self, problem: Problem) -> Int {
 
 // Returns none if the order can't keep the opening hours. It doesn't look at the allowance.
 internal fn Timetable.of(problem: Problem, order: [Size]) -> Timetable? {
+  claim (result is none) == (rules.finish_time(problem, order) is none)
   claim if result is some(timetable) {
     timetable.visits.map(visit => visit.stop) == order
       and rules.finish_time(problem, order) == timetable.finishes
@@ -50,6 +51,7 @@ internal fn Timetable.of(problem: Problem, order: [Size]) -> Timetable? {
       rules.after_order(problem, order[..done]) == rules.left_from(problem, visits, done)
     }
 
+    proof rules.closed_stop_spoils_order(problem, order, position + 1)
     next = try progress.visit(problem, stop)
     visits.push(Visit {
       stop,
