@@ -23,6 +23,8 @@ data Ending { visited: Subset, last: Member?, reward: Int, finishes: Int }
 // The order that earns the most, and of those ends soonest. Returns none if no round is possible.
 pub fn best_order(problem: Problem) -> List<Size>? {
   require problem.stops.size <= subset.max_stops
+  proved require rules.is_valid(problem)
+  claim never panics
   claim match result {
     some(order) => rules.is_feasible(problem, order)
       and rules.finish_time(problem, order) is some(time)
@@ -44,6 +46,7 @@ pub fn best_order(problem: Problem) -> List<Size>? {
 }
 
 fn Table.of(problem: Problem) -> Table {
+  proved require rules.is_valid(problem), problem.stops.size <= subset.max_stops
   claim result.stop_count == problem.stops.size
   claim result.is_traceable(problem, 1 << result.stop_count)
   claim result.is_settled_below(problem, 1 << result.stop_count)
@@ -71,7 +74,7 @@ fn Table.of(problem: Problem) -> Table {
 
 // Records each visit that could come next.
 fn Table.go_on(edit self, problem: Problem, visited: Subset, last: Member?) {
-  proved require @has_state(visited, last), @is_traceable(problem, visited)
+  proved require @is_for(problem), @has_state(visited, last), @is_traceable(problem, visited)
   claim @stop_count == old @stop_count and @is_traceable(problem, visited)
   claim @is_settled(problem, visited, last)
   claim @keeps_settled(old self, problem, visited)
@@ -111,7 +114,7 @@ fn Table.record(edit self, visited: Subset, last: Member, time: Time) {
 
 // The soonest that these stops can all be left, ending with `last`. That's none for setting out.
 fn Table.progress(self, problem: Problem, visited: Subset, last: Member?) -> Progress? {
-  proved require @has_state(visited, last)
+  proved require @is_for(problem), @has_state(visited, last)
   claim result == @state(problem, visited, last)
 
   stop = last else return if visited == 0 { set_out(problem) } else { none }
@@ -121,6 +124,7 @@ fn Table.progress(self, problem: Problem, visited: Subset, last: Member?) -> Pro
 
 // Of endings that tie, the first wins, so a stop that brings nothing is left out.
 fn Table.best_ending(self, problem: Problem) -> Ending? {
+  proved require @is_for(problem)
   claim if result is some(ending) { @allows(problem, ending) }
   claim every visited in 0..1 << @stop_count { @has_no_better(problem, visited, result) }
 
@@ -152,6 +156,8 @@ fn Table.best_ending(self, problem: Problem) -> Ending? {
 }
 
 fn keep_better(edit best: Ending?, problem: Problem, ending: Ending) {
+  proved require ending.finishes >= 0, (best?.finishes else 0) >= 0
+
   if ending.finishes > problem.deadline() { return }
   if best is some(other) and (other.reward, -other.finishes) >= (ending.reward, -ending.finishes) {
     return
@@ -162,7 +168,7 @@ fn keep_better(edit best: Ending?, problem: Problem, ending: Ending) {
 
 // Walks back through the table, finding at each step a stop from which the next one's time follows.
 fn Table.order_of(self, problem: Problem, ending: Ending) -> List<Size> {
-  proved require @stop_count == problem.stops.size, @is_traceable(problem, 1 << @stop_count)
+  proved require @is_for(problem), @is_traceable(problem, 1 << @stop_count)
   proved require @allows(problem, ending)
   claim rules.is_feasible(problem, result)
   claim rules.reward_of(problem, result) == ending.reward

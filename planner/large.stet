@@ -10,6 +10,7 @@ import ./search
 
 // Returns none if it finds no round, which doesn't show that there isn't one.
 pub fn good_order(problem: Problem, exact_up_to: Size, attempts: Size, seed: Int) -> List<Size>? {
+  proved require rules.is_valid(problem)
   claim if result is some(order) { rules.is_feasible(problem, order) }
 
   first = try first_route(problem, exact_up_to, attempts, seed)
@@ -18,6 +19,7 @@ pub fn good_order(problem: Problem, exact_up_to: Size, attempts: Size, seed: Int
 
 // Any route that has every required stop.
 fn first_route(problem: Problem, exact_up_to: Size, attempts: Size, seed: Int) -> Route? {
+  proved require rules.is_valid(problem)
   claim if result is some(route) { route.is_feasible(problem) }
 
   required = problem.stops_where(stop => stop.is_required)
@@ -45,6 +47,7 @@ fn first_route(problem: Problem, exact_up_to: Size, attempts: Size, seed: Int) -
 // Searches with a reward for just the required stops. The allowance is lifted, so that a route
 // which has them all but takes too long can be shortened bit by bit.
 fn gather(problem: Problem, attempts: Size, seed: Int) -> List<Size>? {
+  proved require rules.is_valid(problem)
   claim if result is some(order) { rules.is_feasible(problem, order) }
 
   stops =
@@ -64,6 +67,9 @@ fn is_gathered(problem: Problem, route: Route) -> Bool {
 // A leg that's longer than the allowance is no use, however long it is. Cutting it to just over
 // that lets `gather` hold a route with such legs while it looks for ways around them.
 fn with_short_legs(problem: Problem) -> Problem {
+  proved require rules.is_valid(problem)
+  claim rules.is_valid(result)
+
   travel = Travel.measured(problem.travel.rows.size, (from, to) => {
     min(problem.travel.time(from, to), problem.allowance + 1)
   }) catch _ {

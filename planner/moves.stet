@@ -2,7 +2,8 @@
 // stops.
 
 import ./problem { Problem }
-import ./route { Route }
+import ./route { Route, rest_fits }
+import ./rules
 
 // A stop that may be inserted. Its weight is its reward, or whatever the caller would rank it by.
 internal data Candidate { stop: Size, weight: F64 }
@@ -12,6 +13,7 @@ data Offer { candidate: Size, delay: Int, worth: F64 }
 
 // Inserts candidates while they fit, those with the most weight for their delay first.
 internal fn fill(problem: Problem, edit route: Route, candidates: [Candidate]) {
+  proved require every candidate in candidates { candidate.stop < problem.stops.size }
   proved require route.is_feasible(problem)
   claim route.is_feasible(problem)
 
@@ -71,6 +73,7 @@ fn is_better(a: Offer, b: Offer) -> Bool { a.worth > b.worth }
 // Brings a stop into the route, whatever its reward, in exchange for a run of the stops around it.
 // Those may include required ones. Returns none if it finds no room.
 internal fn exchange(problem: Problem, route: Route, newcomer: Size) -> Route? {
+  proved require route.is_for(problem), newcomer < problem.stops.size
   claim if result is some(changed) { changed.is_for(problem) }
 
   center = handiest_position(problem, route, newcomer)
@@ -91,6 +94,8 @@ internal fn exchange(problem: Problem, route: Route, newcomer: Size) -> Route? {
 
 // Where a stop would cause the least delay, whether or not the rest of the route could bear it.
 fn handiest_position(problem: Problem, route: Route, stop: Size) -> Size {
+  proved require route.is_for(problem), stop < problem.stops.size
+
   var handiest: Size = 0, least = Int.max_value()
   for position, leg in route.legs {
     visited = leg.from.visit(problem, stop) else continue
@@ -128,29 +133,47 @@ internal fn untangle(problem: Problem, edit route: Route, neighbors: [List<Size>
 
   var positions = positions_in(problem, route)
   for first in 0..route.order.size {
+    invariant route.order.size == old route.order.size and are_positions(problem, route, positions)
     invariant route.is_feasible(problem)
 
     // No stop comes before the first, so the first's own neighbors stand in.
     for neighbor in neighbors[route.order[max(first - 1, 0)]] {
+      invariant route.order.size == old route.order.size
+        and are_positions(problem, route, positions)
       invariant route.is_feasible(problem)
 
       last = positions[neighbor] else continue
       if last <= first or not is_quicker_reversed(problem, route, first, last) { continue }
       var order = copy route.order
       order[first..=last].reverse()
+      prove order == with_run_reversed(route.order, first, last)
       route = Route.of(problem, order) else panic("arriving sooner broke a limit")
       positions = positions_in(problem, route)
     }
   }
 }
 
+spec fn are_positions(problem: Problem, route: Route, positions: [Size?]) -> Bool {
+  positions.size == problem.stops.size and every found in positions {
+    if found is some(position) { position < route.order.size }
+  }
+}
+
 fn positions_in(problem: Problem, route: Route) -> List<Size?> {
+  proved require route.is_for(problem)
+  claim are_positions(problem, route, result)
+
   var positions: List<Size?> = List.filled(problem.stops.size, none)
   for position, stop in route.order { positions[stop] = position }
   positions
 }
 
 fn is_quicker_reversed(problem: Problem, route: Route, first: Size, last: Size) -> Bool {
+  proved require route.is_for(problem), first < last < route.order.size
+  claim if result {
+    rules.fits(problem, with_run_reversed(route.order, first, last))
+  }
+
   into = route.legs[first]
   out = route.legs[last + 1]
 
@@ -161,9 +184,25 @@ fn is_quicker_reversed(problem: Problem, route: Route, first: Size, last: Size) 
   if new_ends >= (into.arrives - into.from.time) + (out.arrives - out.from.time) { return false }
 
   var progress = into.from
-  for stop in reverse route.order[first..=last] {
+  run = route.order[first..=last]
+  for at, stop in reverse run {
+    invariant rules.after_order(problem, route.order[..first] + run[at..].reversed()) == progress
+    invariant rules.is_place(problem, progress.place)
+
+    spec done = route.order[..first] + run[at + 1..].reversed()
+    prove (route.order[..first] + run[at..].reversed())[..done.size] == done
     progress = progress.visit(problem, stop) else return false
   }
 
-  progress.time + route.time_to(problem, progress.place, last + 1) < out.arrives
+  if progress.time + route.time_to(problem, progress.place, last + 1) >= out.arrives {
+    return false
+  }
+
+  proof rest_fits(route, problem, route.order[..first] + run.reversed(), last + 1)
+  true
+}
+
+spec fn with_run_reversed(order: [Size], first: Int, last: Int) -> [Size] {
+  if not 0 <= first <= last < order.size { return order }
+  order[..first] + order[first..=last].reversed() + order[last + 1..]
 }

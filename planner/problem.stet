@@ -120,10 +120,15 @@ pub fn Travel.measured(place_count: Size, time: fn(Size, Size) -> Int) -> Travel
   Travel { rows: Frozen.of(rows) }
 }
 
-pub fn Travel.time(self, from: Size, to: Size) -> Time { @rows[from][to] }
+pub fn Travel.time(self, from: Size, to: Size) -> Time {
+  proved require from < @rows.size, to < @rows.size
+
+  @rows[from][to]
+}
 
 // The rest of the planner relies on this check for its lookups and its sums of rewards.
 pub fn validate(problem: Problem) fails Invalid {
+  claim never panics
   claim succeeds == rules.is_valid(problem)
   claim if fails mistake { rules.has_mistake(problem, mistake) }
 
@@ -155,6 +160,8 @@ internal fn Problem.stops_where(self, passes: fn(Stop) -> Bool) -> List<Size> {
 
 // The time from the last place that's visited to where the round ends.
 internal fn Problem.last_leg(self, from: Size) -> Time {
+  proved require rules.is_valid(self), rules.is_place(self, from)
+
   match @finish {
     :at_start => @travel.time(from, @start)
     :at_place(place) => @travel.time(from, place)

@@ -2,6 +2,7 @@
 
 import ./omission { Omission }
 import ./problem { Problem, Time }
+import ./rewards
 import ./rules
 import ./timetable { Timetable, Visit }
 
@@ -18,7 +19,8 @@ pub data Round {
 
 // Inserts any rewarding stop that still fits.
 pub fn complete(problem: Problem, proposal: [Size], is_exact: Bool) -> Round {
-  proved require rules.is_feasible(problem, proposal)
+  proved require rules.is_valid(problem), rules.is_feasible(problem, proposal)
+  claim never panics
   claim rules.all_hold(problem, result)
   claim result.is_exact == is_exact
   claim rules.finish_time(problem, proposal) is some(time)
@@ -37,6 +39,12 @@ pub fn complete(problem: Problem, proposal: [Size], is_exact: Bool) -> Round {
       proof rules.inserting_adds_just_the_stop(order, position, stop)
       order.insert(position, stop)
     } else {
+      prove every done in 0..=order.size {
+        Int.min_value() <= rules.reward_of(problem, order[..done]) <= Int.max_value()
+      } by {
+        rewards.stay_in_range(problem, order[..done])
+      }
+
       reward = order.sum(index => problem.stops[index].reward)
       prove rules.leaves_no_room(problem, order)
       return Round { visits: timetable.visits, finishes, reward, omitted, is_exact }
@@ -45,6 +53,7 @@ pub fn complete(problem: Problem, proposal: [Size], is_exact: Bool) -> Round {
 }
 
 fn omissions(problem: Problem, order: [Size], finishes: Int) -> List<Omission> {
+  proved require rules.is_valid(problem), rules.are_stops(problem, order), finishes >= 0
   claim rules.explains_omissions(problem, order, finishes, result)
 
   var omitted = List<Omission>()
@@ -64,6 +73,8 @@ fn omissions(problem: Problem, order: [Size], finishes: Int) -> List<Omission> {
 
 // A rewarding stop that fits, and its position.
 fn first_to_insert(problem: Problem, omitted: [Omission]) -> (Size, Size)? {
+  proved require every omission in omitted { omission.stop < problem.stops.size }
+
   for omission in omitted {
     insertion = omission.insertion else continue
     if insertion.overrun == 0 and problem.stops[omission.stop].reward > 0 {

@@ -1,7 +1,10 @@
 // The search's working copy of a round. It keeps the opening hours and the allowance, though it may
 // lack a required stop, and it can test an insertion without timing the rest of the round again.
 
+part proofs/route
+
 import ./problem { Problem, Stop }
+import ./rewards
 import ./rules
 import ./timetable { Progress, set_out }
 
@@ -13,6 +16,7 @@ internal type Route {
   pub readonly finishes: Int,
   is_visited: List<Bool>,
 }
+  claim @legs.size == @order.size + 1
   claim rules.has_no_repeats(@order)
   claim every stop in @order { stop < @is_visited.size and @is_visited[stop] }
   claim every stop in 0..@is_visited.size {
@@ -21,14 +25,21 @@ internal type Route {
 
 // Whether the route keeps this problem's opening hours and allowance, and its figures are right.
 internal spec fn Route.is_for(self, problem: Problem) -> Bool {
-  rules.fits(problem, @order)
+  rules.is_valid(problem)
+    and rules.fits(problem, @order)
     and rules.finish_time(problem, @order) == @finishes
     and rules.reward_of(problem, @order) == @reward
     and @is_visited.size == problem.stops.size
+    and are_timed(problem, @order, @legs)
+    and are_safe_from(problem, @order, @legs, 0)
 }
 
 internal spec fn Route.is_feasible(self, problem: Problem) -> Bool {
   @is_for(problem) and rules.has_required_stops(problem, @order)
+}
+
+internal spec fn Route.has_room(self, problem: Problem, stop: Size, slot: Slot) -> Bool {
+  slot.position <= @order.size and rules.fits(problem, rules.inserted(@order, slot.position, stop))
 }
 
 // An arrival after `latest_arrival` would break a limit somewhere in the rest of the round.
@@ -39,7 +50,10 @@ internal data Slot { position: Size, delay: Int }
 
 // Returns none if the order breaks the opening hours or the allowance.
 internal fn Route.of(problem: Problem, take order: List<Size>) -> Route? {
-  proved require rules.has_no_repeats(order)
+  proved require rules.is_valid(problem),
+    rules.are_stops(problem, order),
+    rules.has_no_repeats(order)
+  claim never panics
   claim (result is not none) == rules.fits(problem, order)
   claim if result is some(route) { route.order == order and route.is_for(problem) }
 
@@ -50,9 +64,11 @@ internal fn Route.of(problem: Problem, take order: List<Size>) -> Route? {
   for done, index in order {
     invariant rules.after_order(problem, order[..done]) == from
     invariant rules.reward_of(problem, order[..done]) == reward
+    invariant legs.size == done and are_timed(problem, order, legs)
     invariant is_visited.size == problem.stops.size
     invariant every other in 0..is_visited.size { is_visited[other] == order[..done].has(other) }
 
+    proof rewards.stay_in_range(problem, order[..done + 1])
     proof rules.closed_stop_spoils_order(problem, order, done + 1)
     stop = problem.stops[index]
     arrives = from.time + problem.travel.time(from.place, stop.place)
@@ -67,8 +83,13 @@ internal fn Route.of(problem: Problem, take order: List<Size>) -> Route? {
   legs.push(Leg { from, arrives: finishes, latest_arrival: deadline })
 
   for position, index in reverse order {
+    invariant legs.size == order.size + 1 and are_timed(problem, order, legs)
+    invariant are_safe_from(problem, order, legs, position)
+
     onward = legs[position + 1]
     leave_by = onward.latest_arrival - (onward.arrives - onward.from.time)
+    prove order[..position + 1][..position] == order[..position]
+    prove can_end_by(problem.stops[index], legs[position].arrives, leave_by)
     legs[position].latest_arrival = latest_begin(problem.stops[index], leave_by)
   }
 
@@ -77,6 +98,13 @@ internal fn Route.of(problem: Problem, take order: List<Size>) -> Route? {
 
 // The latest that a visit can begin, given that it can be over by `leave_by`.
 fn latest_begin(stop: Stop, leave_by: Int) -> Int {
+  proved require leave_by >= 0
+  claim every arrival: Int {
+    if can_end_by(stop, arrival, leave_by) {
+      arrival <= result and can_end_by(stop, result, leave_by)
+    }
+  }
+
   var latest = 0
   for window in stop.hours {
     begin = min(window.closes, leave_by) - stop.visit_length
@@ -107,21 +135,32 @@ internal fn Route.beats(self, other: Route) -> Bool {
 
 // The time from a place to the visit at this position, or to the finish if that's past the last.
 internal fn Route.time_to(self, problem: Problem, from: Size, position: Size) -> Int {
+  proved require @is_for(problem), rules.is_place(problem, from), position <= @order.size
+  claim result == journey_to(problem, @order, from, position)
+
   if position == @order.size { return problem.last_leg(from) }
   problem.travel.time(from, @legs[position + 1].from.place)
 }
 
 // Returns none if the stop doesn't fit at this position.
 internal fn Route.slot_at(self, problem: Problem, stop: Size, position: Size) -> Slot? {
+  proved require @is_for(problem), stop < problem.stops.size, position <= @order.size
+  claim if result is some(slot) { @has_room(problem, stop, slot) }
+
   leg = @legs[position]
   visited = try leg.from.visit(problem, stop)
   if visited.time > leg.latest_arrival { return none }
   arrives = visited.time + @time_to(problem, visited.place, position)
   if arrives > leg.latest_arrival { return none }
+  prove (@order[..position] + [stop])[..position] == @order[..position]
+  proof rest_fits(self, problem, @order[..position] + [stop], position)
   Slot { position, delay: arrives - leg.arrives }
 }
 
 internal fn Route.cheapest_slot(self, problem: Problem, stop: Size) -> Slot? {
+  proved require @is_for(problem), stop < problem.stops.size
+  claim if result is some(slot) { @has_room(problem, stop, slot) }
+
   var cheapest: Slot? = none
   for position in 0..@legs.size {
     slot = @slot_at(problem, stop, position) else continue
@@ -134,6 +173,8 @@ internal fn Route.cheapest_slot(self, problem: Problem, stop: Size) -> Slot? {
 
 internal fn Route.insert(edit self, problem: Problem, stop: Size, slot: Slot) {
   require not @has(stop)
+  proved require @is_for(problem), stop < problem.stops.size, @has_room(problem, stop, slot)
+  claim never panics
   claim @is_for(problem) and @order == rules.inserted(old @order, slot.position, stop)
   claim @order.has(stop) and every other in old @order { @order.has(other) }
 
@@ -145,6 +186,7 @@ internal fn Route.insert(edit self, problem: Problem, stop: Size, slot: Slot) {
 
 // Returns none if the rest no longer fits, as can happen when a dropped stop was a shortcut.
 internal fn Route.without(self, problem: Problem, dropped: [Size]) -> Route? {
+  proved require @is_for(problem)
   claim if result is some(rest) {
     rest.is_for(problem) and rest.order == @order.filter(stop => not dropped.has(stop))
   }

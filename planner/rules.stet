@@ -78,6 +78,10 @@ pub spec fn has_required_stops(problem: Problem, order: [Size]) -> Bool {
   }
 }
 
+pub spec fn are_stops(problem: Problem, indexes: [Size]) -> Bool {
+  every index in indexes { index < problem.stops.size }
+}
+
 pub spec fn has_no_repeats(order: [Size]) -> Bool {
   every j in 0..order.size {
     every i in 0..j { order[i] != order[j] }
@@ -152,6 +156,8 @@ pub spec fn runs_forward(stop: Stop) -> Bool {
 }
 
 pub spec fn rewards_add_up(problem: Problem) -> Bool {
+  opaque
+
   problem.stops.sum(stop => max(stop.reward, -stop.reward)) <= Int.max_value()
 }
 
@@ -178,9 +184,7 @@ pub spec fn after_visit(problem: Problem, before: Progress?, index: Size) -> Pro
 }
 
 pub spec fn after_order(problem: Problem, order: [Size]) -> Progress? {
-  claim if result is not none {
-    every index in order { index < problem.stops.size }
-  }
+  claim if result is not none { are_stops(problem, order) }
 
   if order.size == 0 {
     return Progress { place: problem.start, time: problem.departure }

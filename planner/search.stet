@@ -5,6 +5,7 @@ import random
 import ./moves { Candidate }
 import ./problem { Problem }
 import ./route { Route }
+import ./rules
 
 // These keep an attempt's work in proportion to the route, however many stops are left out of it.
 const neighbor_count = 20
@@ -26,6 +27,9 @@ type Search {
   typical_reward: F64,
   rng: random.Rng,
 }
+  claim rules.are_stops(@problem, @required) and rules.has_no_repeats(@required)
+  claim @neighbors.size == @problem.stops.size
+  claim every nearest in @neighbors { rules.are_stops(@problem, nearest) }
   claim every index, stop in @problem.stops {
     if stop.is_required { @required.has(index) }
   }
@@ -74,6 +78,8 @@ fn top_up(problem: Problem, edit route: Route) {
 }
 
 fn Search.new(problem: Problem, seed: Int) -> Search {
+  proved require rules.is_valid(problem)
+
   rewards = problem
     .stops_where(stop => stop.reward > 0 and not stop.is_required)
     .map(stop => problem.stops[stop].reward)
@@ -89,6 +95,9 @@ fn Search.new(problem: Problem, seed: Int) -> Search {
 }
 
 fn nearest_to(problem: Problem, stop: Size) -> List<Size> {
+  proved require rules.is_valid(problem), stop < problem.stops.size
+  claim rules.are_stops(problem, result)
+
   // Listing from the next stop on gives stops that tie, such as those in one building, different
   // neighbors.
   count = problem.stops.size
@@ -100,6 +109,7 @@ fn nearest_to(problem: Problem, stop: Size) -> List<Size> {
 
 // Makes one attempt. Returns none if it broke a limit, or lost a required stop.
 fn Search.vary(edit self, route: Route) -> Route? {
+  proved require route.is_for(@problem)
   claim if result is some(varied) { varied.is_feasible(@problem) }
 
   omitted = route.omitted()
@@ -126,6 +136,7 @@ fn Search.vary(edit self, route: Route) -> Route? {
 
 // Picks a stop, and either brings it in or drops it along with some others. Returns that stop too.
 fn Search.disturb(edit self, route: Route, omitted: [Size]) -> (Route, Size)? {
+  proved require route.is_for(@problem), rules.are_stops(@problem, omitted)
   claim if result is some((changed, _)) { changed.is_for(@problem) }
 
   if (route.order.is_empty() or @rng.chance(0.3)) and @rng.choice(omitted) is some(newcomer) {
@@ -146,6 +157,9 @@ fn Search.disturb(edit self, route: Route, omitted: [Size]) -> (Route, Size)? {
 
 // The stops to refill with. Their weights are blurred, or the same ones would always go back in.
 fn Search.candidates(edit self, focus: Size, dropped: [Size], omitted: [Size]) -> List<Candidate> {
+  proved require rules.are_stops(@problem, dropped), rules.are_stops(@problem, omitted)
+  claim every candidate in result { candidate.stop < @problem.stops.size }
+
   var stops = dropped + @neighbors[focus]
   for stop in dropped { stops.extend(@rng.sample(@neighbors[stop], 3)) }
   stops.extend(@rng.sample(omitted, stranger_count))

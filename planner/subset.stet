@@ -30,12 +30,16 @@ internal fn without_stop(subset: Subset, stop: Member) -> Subset {
 
 // Returns none if the subset lacks a required stop.
 internal fn reward_of(problem: Problem, subset: Subset) -> Int? {
+  proved require rules.rewards_add_up(problem), problem.stops.size <= max_stops
+  claim never panics
   claim (result is not none) == has_required(problem, subset)
   claim if result is some(reward) { reward == earnings(problem, subset, problem.stops.size) }
 
   var reward = 0
   for index, stop in problem.stops {
     invariant reward == earnings(problem, subset, index)
+    invariant max(reward, -reward)
+      <= problem.stops[..index].sum(other => max(other.reward, -other.reward))
 
     if includes(subset, index) { reward += stop.reward } else if stop.is_required { return none }
   }

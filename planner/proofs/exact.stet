@@ -9,6 +9,10 @@
 
 part of exact
 
+spec fn Table.is_for(self, problem: Problem) -> Bool {
+  rules.is_valid(problem) and @stop_count == problem.stops.size
+}
+
 spec fn Table.has_state(self, visited: Int, last: Int?) -> Bool {
   0 <= visited < 1 << @stop_count and if last is some(stop) { 0 <= stop < @stop_count }
 }
