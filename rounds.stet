@@ -61,6 +61,7 @@ pub fn plan(problem: Problem, options: Options = Options {}) -> Round fails Inva
   spec is_small = problem.stops.size <= options.exact_up_to
 
   claim if succeeds { rules.all_hold(problem, result) }
+  claim never panics
 
   // A problem is refused as invalid just when it is, and for a mistake that it really has.
   claim (fails Invalid) == not rules.is_valid(problem)

@@ -7,23 +7,32 @@ import ./problem { Problem, Stop, Travel, max_time }
 import ./route { Route }
 import ./rules
 import ./search
+import ./subset { StopCount }
 
 // Returns none if it finds no round, which doesn't show that there isn't one.
-pub fn good_order(problem: Problem, exact_up_to: Size, attempts: Size, seed: Int) -> List<Size>? {
+pub fn good_order(
+  problem: Problem,
+  exact_up_to: StopCount,
+  attempts: Size,
+  seed: Int,
+) -> List<Size>? {
   proved require rules.is_valid(problem)
   claim if result is some(order) { rules.is_feasible(problem, order) }
+  claim never panics
 
   first = try first_route(problem, exact_up_to, attempts, seed)
   search.improve(problem, first, attempts, seed, _ => false).order
 }
 
 // Any route that has every required stop.
-fn first_route(problem: Problem, exact_up_to: Size, attempts: Size, seed: Int) -> Route? {
+fn first_route(problem: Problem, exact_up_to: StopCount, attempts: Size, seed: Int) -> Route? {
   proved require rules.is_valid(problem)
   claim if result is some(route) { route.is_feasible(problem) }
+  claim never panics
 
   required = problem.stops_where(stop => stop.is_required)
-  alone = Problem { ..problem, stops: required.map(index => problem.stops[index]) }
+  prove rules.are_stops(problem, required)
+  alone = Problem { ..problem, stops: items_at(problem.stops, required) }
   found = if required.size <= exact_up_to {
     exact.best_order(alone)
   } else {
@@ -32,16 +41,29 @@ fn first_route(problem: Problem, exact_up_to: Size, attempts: Size, seed: Int) -
 
   order = match found {
     some(picks) => {
-      picked = picks.map(pick => required[pick])
+      prove every pick in picks { pick < required.size }
+      picked = items_at(required, picks)
       proof picked_stops_are_feasible(problem, alone, required, picks, picked)
       picked
     }
     none if required.size == problem.stops.size => return none
     // The way through an optional stop may be quicker than the direct one.
-    none => try gather(with_short_legs(problem), attempts, seed)
+    none => {
+      shortened = with_short_legs(problem)
+      gathered = try gather(shortened, attempts, seed)
+      proof no_shortened_leg_is_taken(problem, shortened, gathered)
+      gathered
+    }
   }
 
   Route.of(problem, order) else panic("an order of the required stops didn't fit")
+}
+
+fn items_at<T: Copy>(items: [T], indexes: [Size]) -> List<T> {
+  proved require every index in indexes { index < items.size }
+  claim never panics
+
+  indexes.map(index => items[index])
 }
 
 // Searches with a reward for just the required stops. The allowance is lifted, so that a route
@@ -49,6 +71,7 @@ fn first_route(problem: Problem, exact_up_to: Size, attempts: Size, seed: Int) -
 fn gather(problem: Problem, attempts: Size, seed: Int) -> List<Size>? {
   proved require rules.is_valid(problem)
   claim if result is some(order) { rules.is_feasible(problem, order) }
+  claim never panics
 
   stops =
     problem.stops.map(stop => Stop { ..stop, reward: Int(stop.is_required), is_required: false })
@@ -68,7 +91,8 @@ fn is_gathered(problem: Problem, route: Route) -> Bool {
 // that lets `gather` hold a route with such legs while it looks for ways around them.
 fn with_short_legs(problem: Problem) -> Problem {
   proved require rules.is_valid(problem)
-  claim rules.is_valid(result)
+  claim rules.is_valid(result) and is_shortened(problem, result)
+  claim never panics
 
   travel = Travel.measured(problem.travel.rows.size, (from, to) => {
     min(problem.travel.time(from, to), problem.allowance + 1)

@@ -16,6 +16,7 @@ internal fn fill(problem: Problem, edit route: Route, candidates: [Candidate]) {
   proved require every candidate in candidates { candidate.stop < problem.stops.size }
   proved require route.is_feasible(problem)
   claim route.is_feasible(problem)
+  claim never panics
 
   var offers = Offers { queue: Heap(), delays: List.filled(candidates.size, none) }
   for index, candidate in candidates {
@@ -50,9 +51,12 @@ internal fn fill(problem: Problem, edit route: Route, candidates: [Candidate]) {
 
 // `delays` has each candidate's current offer. Any other of its offers in the queue is out of date.
 type Offers { queue: Heap<Offer>, delays: List<Int?> }
+  claim every offer in @queue.items() { offer.candidate < @delays.size }
 
 // Does nothing if the candidate already has an offer that's as good.
 fn Offers.add(edit self, candidate: Size, weight: F64, delay: Int) {
+  proved require candidate < @delays.size, delay < Int.max_value()
+
   if @delays[candidate] is some(known) and known <= delay { return }
   @delays[candidate] = delay
   @queue.push(Offer { candidate, delay, worth: weight / F64(max(delay, 0) + 1) }, is_better)
@@ -73,8 +77,9 @@ fn is_better(a: Offer, b: Offer) -> Bool { a.worth > b.worth }
 // Brings a stop into the route, whatever its reward, in exchange for a run of the stops around it.
 // Those may include required ones. Returns none if it finds no room.
 internal fn exchange(problem: Problem, route: Route, newcomer: Size) -> Route? {
-  proved require route.is_for(problem), newcomer < problem.stops.size
+  proved require route.is_for(problem), newcomer < problem.stops.size, not route.order.has(newcomer)
   claim if result is some(changed) { changed.is_for(problem) }
+  claim never panics
 
   center = handiest_position(problem, route, newcomer)
   var reach = 0
@@ -110,6 +115,7 @@ fn handiest_position(problem: Problem, route: Route, stop: Size) -> Size {
 internal fn drop_useless(problem: Problem, edit route: Route) {
   proved require route.is_feasible(problem)
   claim route.is_feasible(problem)
+  claim never panics
 
   var position = 0
   while route.order.get(position) is some(index) {
@@ -128,8 +134,11 @@ internal fn drop_useless(problem: Problem, edit route: Route) {
 // Reverses runs of visits where that saves time, which undoes crossed legs. It only tries a run
 // that would then begin with a neighbor of the stop before it.
 internal fn untangle(problem: Problem, edit route: Route, neighbors: [List<Size>]) {
+  proved require neighbors.size == problem.stops.size
+  proved require every nearest in neighbors { rules.are_stops(problem, nearest) }
   proved require route.is_feasible(problem)
   claim route.is_feasible(problem)
+  claim never panics
 
   var positions = positions_in(problem, route)
   for first in 0..route.order.size {

@@ -117,10 +117,13 @@ fn latest_begin(stop: Stop, leave_by: Int) -> Int {
 internal fn Route.has(self, stop: Size) -> Bool {
   claim result == @order.has(stop)
 
-  @is_visited[stop]
+  stop < @is_visited.size and @is_visited[stop]
 }
 
 internal fn Route.omitted(self) -> List<Size> {
+  claim every stop in result { stop < @is_visited.size }
+  claim every stop in 0..@is_visited.size { result.has(stop) != @order.has(stop) }
+
   var omitted = List<Size>()
   for stop, is_visited in @is_visited {
     if not is_visited { omitted.push(stop) }

@@ -4,6 +4,7 @@
 import random
 import ./moves { Candidate }
 import ./problem { Problem }
+import ./rewards
 import ./route { Route }
 import ./rules
 
@@ -27,6 +28,7 @@ type Search {
   typical_reward: F64,
   rng: random.Rng,
 }
+  claim not @problem.stops.is_empty()
   claim rules.are_stops(@problem, @required) and rules.has_no_repeats(@required)
   claim @neighbors.size == @problem.stops.size
   claim every nearest in @neighbors { rules.are_stops(@problem, nearest) }
@@ -68,6 +70,7 @@ internal fn improve(
 fn top_up(problem: Problem, edit route: Route) {
   proved require route.is_feasible(problem)
   claim route.is_feasible(problem)
+  claim never panics
 
   candidates = problem
     .stops_where(stop => stop.reward > 0)
@@ -78,9 +81,10 @@ fn top_up(problem: Problem, edit route: Route) {
 }
 
 fn Search.new(problem: Problem, seed: Int) -> Search {
-  proved require rules.is_valid(problem)
+  proved require rules.is_valid(problem), not problem.stops.is_empty()
+  claim never panics
 
-  rewards = problem
+  on_offer = problem
     .stops_where(stop => stop.reward > 0 and not stop.is_required)
     .map(stop => problem.stops[stop].reward)
     .sorted()
@@ -89,7 +93,7 @@ fn Search.new(problem: Problem, seed: Int) -> Search {
     problem,
     required: problem.stops_where(stop => stop.is_required),
     neighbors: List.filled_by(problem.stops.size, stop => nearest_to(problem, stop)),
-    typical_reward: if rewards.is_empty() { 1.0 } else { F64(rewards[rewards.size / 2]) },
+    typical_reward: if on_offer.is_empty() { 1.0 } else { F64(on_offer[on_offer.size / 2]) },
     rng: random.new(seed),
   }
 }
@@ -111,15 +115,21 @@ fn nearest_to(problem: Problem, stop: Size) -> List<Size> {
 fn Search.vary(edit self, route: Route) -> Route? {
   proved require route.is_for(@problem)
   claim if result is some(varied) { varied.is_feasible(@problem) }
+  claim never panics
 
   omitted = route.omitted()
   var (next, focus) = try @disturb(route, omitted)
   dropped = route.order.filter(stop => not next.has(stop))
 
   var missing = @required.filter(stop => not next.has(stop))
+  prove missing.all_distinct(stop => stop)
+  spec in_order = missing
   @rng.shuffle(edit missing)
+  proof permutation_distinct(missing, in_order, stop => stop)
+  prove rules.has_no_repeats(missing)
   for done, stop in missing {
     invariant next.is_for(@problem)
+    invariant every index in missing[done..] { not next.order.has(index) }
     invariant every index in @required { next.order.has(index) or missing[done..].has(index) }
 
     next.insert(@problem, stop, try next.cheapest_slot(@problem, stop))
@@ -137,7 +147,9 @@ fn Search.vary(edit self, route: Route) -> Route? {
 // Picks a stop, and either brings it in or drops it along with some others. Returns that stop too.
 fn Search.disturb(edit self, route: Route, omitted: [Size]) -> (Route, Size)? {
   proved require route.is_for(@problem), rules.are_stops(@problem, omitted)
+  proved require every stop in 0..@problem.stops.size { omitted.has(stop) != route.order.has(stop) }
   claim if result is some((changed, _)) { changed.is_for(@problem) }
+  claim never panics
 
   if (route.order.is_empty() or @rng.chance(0.3)) and @rng.choice(omitted) is some(newcomer) {
     return (try moves.exchange(@problem, route, newcomer), newcomer)
@@ -157,12 +169,20 @@ fn Search.disturb(edit self, route: Route, omitted: [Size]) -> (Route, Size)? {
 
 // The stops to refill with. Their weights are blurred, or the same ones would always go back in.
 fn Search.candidates(edit self, focus: Size, dropped: [Size], omitted: [Size]) -> List<Candidate> {
+  proved require focus < @problem.stops.size
   proved require rules.are_stops(@problem, dropped), rules.are_stops(@problem, omitted)
   claim every candidate in result { candidate.stop < @problem.stops.size }
+  claim never panics
 
   var stops = dropped + @neighbors[focus]
-  for stop in dropped { stops.extend(@rng.sample(@neighbors[stop], 3)) }
+  for stop in dropped {
+    invariant rules.are_stops(@problem, stops)
+
+    stops.extend(@rng.sample(@neighbors[stop], 3))
+  }
+
   stops.extend(@rng.sample(omitted, stranger_count))
+  prove rules.are_stops(@problem, stops)
   stops.retain(stop => @problem.stops[stop].reward > 0)
   stops.sort()
   stops.dedup()
@@ -176,6 +196,11 @@ fn Search.candidates(edit self, focus: Size, dropped: [Size], omitted: [Size]) -
 
 // `elapsed` runs from 0 to 1 over the search.
 fn Search.accepts(edit self, current: Route, next: Route, elapsed: F64) -> Bool {
+  proved require current.is_for(@problem), next.is_for(@problem)
+  claim never panics
+
+  proof rewards.stay_in_range(@problem, current.order)
+  proof rewards.stay_in_range(@problem, next.order)
   time_per_stop = F64(current.finishes - @problem.departure + 1) / F64(current.legs.size)
   gain = F64(next.reward - current.reward) / @typical_reward
     + worth_of_spare_time * F64(current.finishes - next.finishes) / time_per_stop

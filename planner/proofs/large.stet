@@ -74,3 +74,29 @@ proof fn picked_stops_are_feasible(
   picked_stops_keep_their_times(problem, alone, required, picks, order)
   prove every pick, index in required { order.has(index) } by { prove picks.has(pick) }
 }
+
+spec fn is_shortened(problem: Problem, shortened: Problem) -> Bool {
+  has_same_ends(problem, shortened)
+    and problem.allowance == shortened.allowance
+    and identical(problem.stops, shortened.stops)
+    and every from in 0..problem.travel.rows.size {
+      every to in 0..problem.travel.rows.size {
+        rules.journey(shortened, from, to)
+          == min(rules.journey(problem, from, to), problem.allowance + 1)
+      }
+    }
+}
+
+// A leg that was shortened still takes longer than the allowance.
+proof fn no_shortened_leg_is_taken(problem: Problem, shortened: Problem, order: [Size]) {
+  require rules.is_valid(problem), is_shortened(problem, shortened)
+  claim if rules.after_order(shortened, order) is some(last) {
+    last.time >= problem.departure
+      and rules.is_place(problem, last.place)
+      and (last.time > problem.deadline() or rules.after_order(problem, order) == last)
+  }
+
+  if order.size > 0 {
+    no_shortened_leg_is_taken(problem, shortened, order[..order.size - 1])
+  }
+}
