@@ -62,6 +62,7 @@ pub fn plan(problem: Problem, options: Options = Options {}) -> Round fails Inva
 
   claim if succeeds { rules.all_hold(problem, result) }
   claim never panics
+  claim terminates
 
   // A problem is refused as invalid just when it is, and for a mistake that it really has.
   claim (fails Invalid) == not rules.is_valid(problem)
@@ -82,6 +83,7 @@ pub fn plan(problem: Problem, options: Options = Options {}) -> Round fails Inva
 
   proof rules.every_round_has_a_feasible_order(problem)
   problems.validate(problem)
+  prove rules.is_valid(problem)
   is_exact = problem.stops.size <= options.exact_up_to
   order = if is_exact {
     exact.best_order(problem) else fail NoRound.impossible

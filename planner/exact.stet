@@ -176,6 +176,7 @@ fn Table.order_of(self, problem: Problem, ending: Ending) -> List<Size> {
 
   var order = List<Size>(), visited = ending.visited, last = ending.last
   while last is some(stop) {
+    decreases visited
     invariant @has_state(visited, last) and @state(problem, visited, last) is not none
     invariant every start: List<Size> {
       if @is_way_to(problem, start, visited, last) {

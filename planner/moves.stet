@@ -26,6 +26,7 @@ internal fn fill(problem: Problem, edit route: Route, candidates: [Candidate]) {
   }
 
   while offers.take_best() is some(offer) {
+    decreases (route.omitted_count(), offers.room_to_rise())
     invariant route.is_feasible(problem)
 
     chosen = candidates[offer.candidate]
@@ -53,6 +54,13 @@ internal fn fill(problem: Problem, edit route: Route, candidates: [Candidate]) {
 type Offers { queue: Heap<Offer>, delays: List<Int?> }
   claim every offer in @queue.items() { offer.candidate < @delays.size }
 
+// Between insertions, an offer is only withdrawn, or made again with a longer delay.
+spec fn Offers.room_to_rise(self) -> Int {
+  claim result >= 0
+
+  @delays.sum(offered => if offered is some(delay) { Int.max_value() - delay + 1 } else { 0 })
+}
+
 // Does nothing if the candidate already has an offer that's as good.
 fn Offers.add(edit self, candidate: Size, weight: F64, delay: Int) {
   proved require candidate < @delays.size, delay < Int.max_value()
@@ -63,7 +71,15 @@ fn Offers.add(edit self, candidate: Size, weight: F64, delay: Int) {
 }
 
 fn Offers.take_best(edit self) -> Offer? {
+  claim if result is some(offer) {
+    (old @delays).get(offer.candidate) is some(some(delay))
+      and delay == offer.delay
+      and @delays == (old @delays).with_item_at(offer.candidate, none)
+  }
+
   loop {
+    decreases @queue.items().size
+
     offer = try @queue.pop(is_better)
     if @delays[offer.candidate] == offer.delay {
       @delays[offer.candidate] = none
@@ -84,6 +100,8 @@ internal fn exchange(problem: Problem, route: Route, newcomer: Size) -> Route? {
   center = handiest_position(problem, route, newcomer)
   var reach = 0
   loop {
+    decreases max(route.order.size - reach, 0)
+
     dropped = route.order[max(center - reach, 0)..min(center + reach, route.order.size)]
     if route.without(problem, dropped) is some(rest)
         and rest.cheapest_slot(problem, newcomer) is some(slot) {
@@ -119,6 +137,7 @@ internal fn drop_useless(problem: Problem, edit route: Route) {
 
   var position = 0
   while route.order.get(position) is some(index) {
+    decreases (route.order.size, route.order.size - position)
     invariant route.is_feasible(problem)
 
     position += 1

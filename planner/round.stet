@@ -28,6 +28,7 @@ pub fn complete(problem: Problem, proposal: [Size], is_exact: Bool) -> Round {
 
   var order = copy proposal
   loop {
+    decreases problem.stops.size - order.size
     invariant rules.is_feasible(problem, order)
     invariant order == proposal
       or rules.reward_of(problem, order) > rules.reward_of(problem, proposal)
@@ -38,6 +39,7 @@ pub fn complete(problem: Problem, proposal: [Size], is_exact: Bool) -> Round {
     if first_to_insert(problem, omitted) is some((stop, position)) {
       proof rules.inserting_adds_just_the_stop(order, position, stop)
       order.insert(position, stop)
+      proof rules.no_more_visits_than_stops(problem, order)
     } else {
       prove every done in 0..=order.size {
         Int.min_value() <= rules.reward_of(problem, order[..done]) <= Int.max_value()

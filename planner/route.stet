@@ -17,6 +17,7 @@ internal type Route {
   is_visited: List<Bool>,
 }
   claim @legs.size == @order.size + 1
+  claim @order.size <= @is_visited.size
   claim rules.has_no_repeats(@order)
   claim every stop in @order { stop < @is_visited.size and @is_visited[stop] }
   claim every stop in 0..@is_visited.size {
@@ -33,6 +34,8 @@ internal spec fn Route.is_for(self, problem: Problem) -> Bool {
     and are_timed(problem, @order, @legs)
     and are_safe_from(problem, @order, @legs, 0)
 }
+
+internal spec fn Route.omitted_count(self) -> Int { @is_visited.size - @order.size }
 
 internal spec fn Route.is_feasible(self, problem: Problem) -> Bool {
   @is_for(problem) and rules.has_required_stops(problem, @order)
@@ -93,6 +96,7 @@ internal fn Route.of(problem: Problem, take order: List<Size>) -> Route? {
     legs[position].latest_arrival = latest_begin(problem.stops[index], leave_by)
   }
 
+  proof rules.no_more_visits_than_stops(problem, order)
   Route { order, legs, reward, finishes, is_visited }
 }
 

@@ -88,6 +88,13 @@ pub spec fn has_no_repeats(order: [Size]) -> Bool {
   }
 }
 
+pub proof fn no_more_visits_than_stops(problem: Problem, order: [Size]) {
+  require are_stops(problem, order), has_no_repeats(order)
+  claim order.size <= problem.stops.size
+
+  pigeonhole_in_range(order, index => index, 0, problem.stops.size)
+}
+
 pub spec fn counts_each_reward_once(problem: Problem, order: [Size], reward: Int) -> Bool {
   has_no_repeats(order) and reward == reward_of(problem, order)
 }
