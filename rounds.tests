@@ -15,6 +15,13 @@ fn check(problem: Problem, planned: Round) {
   expect (order + planned.omitted.map(left => left.stop)).sorted()
     == List.filled_by(problem.stops.size, index => Size(index))
 
+  // A stop that earns nothing is only visited if the round would be worse off without it.
+  for stop in order.filter(index => problem.stops[index].reward <= 0) {
+    if model.outcome(problem, order.filter(other => other != stop)) is some(rest) {
+      expect (rest.reward, -rest.finishes) < (planned.reward, -planned.finishes)
+    }
+  }
+
   always_open = Problem {
     ..problem,
     stops: problem.stops.map(stop => open_between(stop, 0, max_time)),
@@ -116,6 +123,27 @@ test "a required stop, or the finish, can be reached through a stop with a penal
 
   one_way = Problem { stops: [shop(1, -1)], travel, allowance: 7, finish: :at_place(2) }
   expect order_of(plan(one_way, options)) == [0]
+}
+
+test "a stop with a penalty is dropped once a better one serves as the shortcut" {
+  // Each required stop has a shortcut with two stops on it. There's time to add just one stop, so
+  // each swap has to be finished before the next can begin.
+  travel = Travel.measured(25, (from, to) => match to - from {
+    0 | 1 => 0
+    2 => 11
+    else => 999
+  })
+
+  var stops = List<Stop>()
+  for place in 2..=24 by 2 {
+    stops.extend([shop(place - 1, -1), shop(place - 1, 1)])
+    stops.push(Stop { place, reward: 0, is_required: true })
+  }
+
+  problem = Problem { stops, travel, allowance: 65, finish: :at_last_stop }
+  planned = plan(problem, Options { attempts: 100, seed: each(3, 8, 11) })
+  check(problem, planned)
+  expect planned.reward == 12
 }
 
 test "with no stops or no time, the round is empty" {

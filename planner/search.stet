@@ -63,8 +63,25 @@ internal fn improve(
     if search.accepts(current, next, F64(attempt) / F64(attempts)) { current = next }
   }
 
-  top_up(problem, edit best)
+  top_up_until_stable(problem, edit best)
   best
+}
+
+// Dropping a stop can make room for another, which can in turn make some shortcut needless.
+fn top_up_until_stable(problem: Problem, edit route: Route) {
+  proved require route.is_feasible(problem)
+  claim route.is_feasible(problem)
+
+  loop {
+    decreases (rewards.gains(problem.stops) - route.reward, route.order.size)
+    invariant route.is_feasible(problem)
+
+    // Any change earns more, or earns as much with fewer visits.
+    standing = (route.reward, -route.order.size)
+    top_up(problem, edit route)
+    proof rewards.stay_in_range(problem, route.order)
+    if (route.reward, -route.order.size) <= standing { return }
+  }
 }
 
 fn top_up(problem: Problem, edit route: Route) {
