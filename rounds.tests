@@ -51,6 +51,29 @@ test "a small problem gets the best round there is" (seed: Int) {
   expect planned.is_exact and planned.reward == best.reward and planned.finishes == best.finishes
 }
 
+test "16 stops, or 17 on request, get the best of every choice of stops along a street" {
+  var rng = random.new(each(0..3))
+  (stop_count, options) = each((16, Options {}), (17, Options { exact_up_to: 17 }))
+  stops = List.filled_by(stop_count, _ => Stop {
+    place: rng.between(1, 9),
+    reward: rng.between(-5, 40),
+    visit_length: rng.between(1, 40),
+    is_required: rng.chance(0.1),
+  })
+
+  // With no opening hours, no order is quicker than calling at each stop on the way out.
+  problem = street(stops, 300)
+  outward = List.filled_by(stop_count, index => Size(index)).sorted_by(index => stops[index].place)
+  best = List
+    .filled_by(1 << stop_count, chosen => outward.filter(index => ((chosen >> index) & 1) == 1))
+    .filter_map(order => model.outcome(problem, order))
+    .max_by(found => (found.reward, -found.finishes))
+
+  planned = plan(problem, options)
+  check(problem, planned)
+  expect planned.is_exact and best == model.outcome(problem, order_of(planned))
+}
+
 test "by default, 16 stops are solved exactly and 17 by search" {
   stop_count = each(16, 17)
   stops = List.filled_by(stop_count, index => shop(index + 1))
