@@ -2,6 +2,8 @@
 //
 // An order is a list of stops' indexes, in the order of their visits.
 
+part proofs/rules
+
 import ./omission { Insertion, Omission }
 import ./problem { Invalid, Problem, Stop, Time }
 import ./round { Round }
@@ -21,19 +23,6 @@ pub spec fn keeps_limits(problem: Problem, round: Round) -> Bool {
     and can_be_followed(problem, round.visits, round.finishes)
     and has_required_stops(problem, order_of(round))
     and counts_each_reward_once(problem, order_of(round), round.reward)
-}
-
-// So what's proved of every feasible order holds for every such round.
-pub proof fn every_round_has_a_feasible_order(problem: Problem) {
-  claim every round: Round {
-    if keeps_limits(problem, round) {
-      is_feasible(problem, order_of(round))
-        and finish_time(problem, order_of(round)) is some(time)
-        and time <= round.finishes
-    }
-  } by {
-    no_timetable_ends_sooner(problem, round.visits, round.finishes)
-  }
 }
 
 // Whether a round could take this order, and keep rules 1 to 4.
@@ -86,13 +75,6 @@ pub spec fn has_no_repeats(order: [Size]) -> Bool {
   every j in 0..order.size {
     every i in 0..j { order[i] != order[j] }
   }
-}
-
-pub proof fn no_more_visits_than_stops(problem: Problem, order: [Size]) {
-  require are_stops(problem, order), has_no_repeats(order)
-  claim order.size <= problem.stops.size
-
-  pigeonhole_in_range(order, index => index, 0, problem.stops.size)
 }
 
 pub spec fn counts_each_reward_once(problem: Problem, order: [Size], reward: Int) -> Bool {
@@ -200,15 +182,6 @@ pub spec fn after_order(problem: Problem, order: [Size]) -> Progress? {
   after_visit(problem, after_order(problem, order[..order.size - 1]), order[order.size - 1])
 }
 
-pub proof fn closed_stop_spoils_order(problem: Problem, order: [Size], done: Int) {
-  require 0 <= done <= order.size
-  claim if after_order(problem, order[..done]) is none { after_order(problem, order) is none }
-
-  if done < order.size {
-    closed_stop_spoils_order(problem, order[..order.size - 1], done)
-  }
-}
-
 // The soonest that a round in this order can end, or none if it can't keep the opening hours.
 pub spec fn finish_time(problem: Problem, order: [Size]) -> Int? {
   last = try after_order(problem, order)
@@ -223,25 +196,6 @@ pub spec fn can_be_followed(problem: Problem, visits: [Visit], finishes: Int) ->
     and finishes
       == left_from(problem, visits, visits.size).time
         + journey_to_finish(problem, left_from(problem, visits, visits.size).place)
-}
-
-// `finish_time` calls the planner's own `earliest_end`, so this holds it to the timetables that
-// someone could follow: it never rules out the order of one, and none of them ends sooner.
-pub proof fn no_timetable_ends_sooner(problem: Problem, visits: [Visit], finishes: Int) {
-  require can_be_followed(problem, visits, finishes)
-  claim finish_time(problem, visits.map(visit => visit.stop)) is some(time) and time <= finishes
-
-  no_timetable_is_ahead(problem, visits, finishes, visits.size)
-}
-
-// The same goes for `after_order`, and the first `done` visits.
-pub proof fn no_timetable_is_ahead(problem: Problem, visits: [Visit], finishes: Int, done: Int) {
-  require can_be_followed(problem, visits, finishes), 0 <= done <= visits.size
-  claim after_order(problem, visits.map(visit => visit.stop)[..done]) is some(soonest)
-    and soonest.place == left_from(problem, visits, done).place
-    and soonest.time <= left_from(problem, visits, done).time
-
-  if done > 0 { no_timetable_is_ahead(problem, visits, finishes, done - 1) }
 }
 
 // Where and when the journey to the visit at this position begins.
@@ -265,12 +219,6 @@ pub spec fn can_be_made(problem: Problem, from: Progress, visit: Visit) -> Bool 
 
 pub spec fn inserted(order: [Size], position: Int, stop: Size) -> [Size] {
   if 0 <= position <= order.size { order[..position] + [stop] + order[position..] } else { order }
-}
-
-pub proof fn inserting_adds_just_the_stop(order: [Size], position: Int, stop: Size) {
-  require has_no_repeats(order), not order.has(stop)
-  claim has_no_repeats(inserted(order, position, stop))
-  claim every other in order { inserted(order, position, stop).has(other) }
 }
 
 // Whether this insertion of the stop ends the round soonest, and has the right times. It may only
