@@ -83,7 +83,7 @@ pub fn plan(problem: Problem, options: Options = Options {}) -> Round fails Inva
 
   proof rules.every_round_has_a_feasible_order(problem)
   problems.validate(problem)
-  prove rules.is_valid(problem)
+  prove rules.is_valid(problem)  // Everything below relies on this.
   is_exact = problem.stops.size <= options.exact_up_to
   order = if is_exact {
     exact.best_order(problem) else fail NoRound.impossible

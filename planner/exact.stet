@@ -57,11 +57,12 @@ fn Table.of(problem: Problem) -> Table {
 
   // A subset's number is lower than its supersets', so its times are final when its turn comes.
   for visited in 1..1 << stop_count {
-    invariant times.stop_count == stop_count and times.is_traceable(problem, visited)
-    invariant times.is_settled_below(problem, visited)
+    // Some order reaches each time so far, and no visit from a lower subset would improve one.
+    invariant times.stop_count == stop_count
+      and times.is_traceable(problem, visited)
+      and times.is_settled_below(problem, visited)
 
     for last in 0..stop_count {
-      invariant times.stop_count == stop_count and times.is_traceable(problem, visited)
       invariant times.is_settled_below(problem, visited)
       invariant every done in 0..last { times.is_settled(problem, visited, done) }
 
@@ -107,7 +108,6 @@ fn Table.record(edit self, visited: Subset, last: Member, time: Time) {
     }
   }
 
-  proof cells_are_apart(@stop_count, visited, last)
   edit soonest = @soonest[visited * @stop_count + last]
   soonest = min(soonest, time)
 }
@@ -130,9 +130,6 @@ fn Table.best_ending(self, problem: Problem) -> Ending? {
 
   var best: Ending? = none
   for visited in 0..1 << @stop_count {
-    invariant if best is some(ending) { @allows(problem, ending) }
-    invariant every done in 0..visited { @has_no_better(problem, done, best) }
-
     reward = subset.reward_of(problem, visited) else continue
     if visited == 0 {
       finishes = set_out(problem).finish(problem)
@@ -191,7 +188,6 @@ fn Table.order_of(self, problem: Problem, ending: Ending) -> List<Size> {
     visited = without_stop(visited, stop)
     last = none
     for previous in 0..@stop_count {
-      invariant @has_state(visited, last)
       invariant @comes_from(problem, later, stop, last)
         or (last is none
           and every tried in 0..previous { not @comes_from(problem, later, stop, tried) })
@@ -211,7 +207,6 @@ fn Table.order_of(self, problem: Problem, ending: Ending) -> List<Size> {
   }
 
   prove @is_way_to(problem, [], visited, last)
-  prove @is_way_to(problem, order.reversed(), ending.visited, ending.last)
   proof subset.order_matches_subset(problem, order.reversed())
   order.reversed()
 }

@@ -78,7 +78,6 @@ fn gather(problem: Problem, attempts: Size, seed: Int) -> List<Size>? {
   relaxed = Problem { ..problem, stops, allowance: max_time }
   empty = Route.of(relaxed, []) else panic("one journey took more than max_time")
   best = search.improve(relaxed, empty, attempts, seed, route => is_gathered(problem, route))
-  proof rewards_do_not_change_times(problem, relaxed, best.order)
   if is_gathered(problem, best) { best.order } else { none }
 }
 

@@ -161,9 +161,6 @@ internal fn untangle(problem: Problem, edit route: Route, neighbors: [List<Size>
 
   var positions = positions_in(problem, route)
   for first in 0..route.order.size {
-    invariant route.order.size == old route.order.size and are_positions(problem, route, positions)
-    invariant route.is_feasible(problem)
-
     // No stop comes before the first, so the first's own neighbors stand in.
     for neighbor in neighbors[route.order[max(first - 1, 0)]] {
       invariant route.order.size == old route.order.size
@@ -215,7 +212,6 @@ fn is_quicker_reversed(problem: Problem, route: Route, first: Size, last: Size) 
   run = route.order[first..=last]
   for at, stop in reverse run {
     invariant rules.after_order(problem, route.order[..first] + run[at..].reversed()) == progress
-    invariant rules.is_place(problem, progress.place)
 
     spec done = route.order[..first] + run[at + 1..].reversed()
     prove (route.order[..first] + run[at..].reversed())[..done.size] == done

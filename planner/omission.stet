@@ -120,7 +120,6 @@ fn soonest_finish(problem: Problem, order: [Size], stop: Size) -> (Size, Int)? {
     unchanged = unchanged?.visit(problem, next)
   }
 
-  proof trial_begins(problem, order, stop, order.size)
   prove every position in 0..=order.size {
     after_trial(problem, order, stop, position, order.size)
       == rules.after_order(problem, rules.inserted(order, position, stop))
@@ -189,10 +188,6 @@ proof fn only_one_leg_changes(
 
   if position > 0 {
     only_one_leg_changes(problem, rules.place_of(problem, order[0]), order[1..], stop, position - 1)
-    prove rules.inserted(order, position, stop)[1..]
-      == rules.inserted(order[1..], position - 1, stop)
-  } else {
-    prove rules.inserted(order, position, stop)[1..] == order
   }
 }
 
@@ -208,10 +203,4 @@ spec fn after_trial(
 
   if not 0 <= done <= order.size { return none }
   rules.after_order(problem, rules.inserted(order[..done], position, stop))
-}
-
-proof fn trial_begins(problem: Problem, order: [Size], stop: Size, done: Int) {
-  require 0 <= done <= order.size
-  claim after_trial(problem, order, stop, done, done)
-    == rules.after_visit(problem, rules.after_order(problem, order[..done]), stop)
 }

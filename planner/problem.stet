@@ -108,9 +108,6 @@ pub fn Travel.measured(place_count: Size, time: fn(Size, Size) -> Int) -> Travel
     var row = List<Time>()
     row.reserve(place_count)
     for to in 0..place_count {
-      invariant row.size == to
-      invariant every j in 0..to { row[j] == time(from, j) }
-
       row.push(Time.of(time(from, to)) else fail :travel_out_of_range(from, to))
     }
 

@@ -35,7 +35,6 @@ proof fn each_counts_at_most_once(problem: Problem, order: [Size], count: Int) {
 
   if order.find_where(index => index == count - 1) is some(at) {
     each_counts_at_most_once(problem, order.without(at), count - 1)
-    sum_without(order, at, index => problem.stops.get(index)?.reward else 0)
   } else if count > 0 {
     each_counts_at_most_once(problem, order, count - 1)
   }

@@ -68,8 +68,6 @@ internal fn Route.of(problem: Problem, take order: List<Size>) -> Route? {
     invariant rules.after_order(problem, order[..done]) == from
     invariant rules.reward_of(problem, order[..done]) == reward
     invariant legs.size == done and are_timed(problem, order, legs)
-    invariant is_visited.size == problem.stops.size
-    invariant every other in 0..is_visited.size { is_visited[other] == order[..done].has(other) }
 
     proof rewards.stay_in_range(problem, order[..done + 1])
     proof rules.closed_stop_spoils_order(problem, order, done + 1)
@@ -159,7 +157,6 @@ internal fn Route.slot_at(self, problem: Problem, stop: Size, position: Size) ->
   if visited.time > leg.latest_arrival { return none }
   arrives = visited.time + @time_to(problem, visited.place, position)
   if arrives > leg.latest_arrival { return none }
-  prove (@order[..position] + [stop])[..position] == @order[..position]
   proof rest_fits(self, problem, @order[..position] + [stop], position)
   Slot { position, delay: arrives - leg.arrives }
 }
@@ -185,7 +182,6 @@ internal fn Route.insert(edit self, problem: Problem, stop: Size, slot: Slot) {
   claim @is_for(problem) and @order == rules.inserted(old @order, slot.position, stop)
   claim @order.has(stop) and every other in old @order { @order.has(other) }
 
-  proof rules.inserting_adds_just_the_stop(@order, slot.position, stop)
   var order = copy @order
   order.insert(slot.position, stop)
   self = Route.of(problem, order) else panic("a stop didn't fit its slot")

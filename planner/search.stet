@@ -54,9 +54,6 @@ internal fn improve(
 
   var current = best
   for attempt in 0..attempts {
-    invariant identical(search.problem, problem)
-    invariant best.is_feasible(problem) and current.is_feasible(problem)
-
     if is_enough(best) { break }
     next = search.vary(current) else continue
     if next.beats(best) { best = next }
@@ -74,7 +71,6 @@ fn top_up_until_stable(problem: Problem, edit route: Route) {
 
   loop {
     decreases (rewards.gains(problem.stops) - route.reward, route.order.size)
-    invariant route.is_feasible(problem)
 
     // Any change earns more, or earns as much with fewer visits.
     standing = (route.reward, -route.order.size)

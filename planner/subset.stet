@@ -37,7 +37,6 @@ internal fn reward_of(problem: Problem, subset: Subset) -> Int? {
 
   var reward = 0
   for index, stop in problem.stops {
-    invariant reward == earnings(problem, subset, index)
     invariant max(reward, -reward)
       <= problem.stops[..index].sum(other => max(other.reward, -other.reward))
 
@@ -120,13 +119,7 @@ internal proof fn order_matches_subset(problem: Problem, order: [Size]) {
     order_matches_subset(problem, before)
     adding_a_stop(problem.stops.size, subset_of(before), last)
     adding_earns_its_reward(problem, subset_of(before), last, problem.stops.size)
-  } else {
-    empty_earns_nothing(problem, problem.stops.size)
   }
-}
-
-proof fn empty_earns_nothing(problem: Problem, count: Int) {
-  claim earnings(problem, 0, count) == 0
 }
 
 proof fn adding_earns_its_reward(problem: Problem, subset: Int, stop: Int, count: Int) {

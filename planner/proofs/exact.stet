@@ -38,19 +38,6 @@ spec fn Table.state(self, problem: Problem, visited: Int, last: Int?) -> Progres
   }
 }
 
-proof fn cells_are_apart(stop_count: StopCount, visited: Int, last: Int) {
-  require 0 <= visited < 1 << stop_count, 0 <= last < stop_count
-  claim cell(stop_count, visited, last) == visited * stop_count + last
-  claim 0 <= cell(stop_count, visited, last) < stop_count << stop_count
-  claim every stops in 0..1 << stop_count {
-    every stop in 0..stop_count {
-      if cell(stop_count, stops, stop) == cell(stop_count, visited, last) {
-        stops == visited and stop == last
-      }
-    }
-  }
-}
-
 // Whether this is the earlier table, with the visits from one state to the first `done` stops.
 spec fn Table.has_gone_on(
   self,
@@ -126,7 +113,6 @@ proof fn stays_traceable(
     }
   } by {
     if later.entry(stops, stop) == earlier.entry(stops, stop) {
-      prove earlier.has_source(problem, stops, stop)
       prove every previous in 0..later.stop_count {
         if earlier.comes_from(problem, stops, stop, previous) {
           later.comes_from(problem, stops, stop, previous)
@@ -150,8 +136,6 @@ proof fn lower_subsets_stay(
   require later.has_gone_on(earlier, problem, visited, from, earlier.stop_count)
   claim every stops in 0..=visited {
     every stop in 0..later.stop_count { later.entry(stops, stop) == earlier.entry(stops, stop) }
-  } by {
-    if not holds(visited, stop) { subset.adding_a_stop(later.stop_count, visited, stop) }
   }
 }
 
@@ -294,6 +278,4 @@ proof fn no_order_does_better(times: Table, problem: Problem, best: Ending?, ord
 
   no_order_is_sooner(times, problem, order)
   subset.order_matches_subset(problem, order)
-  prove subset.has_required(problem, subset.subset_of(order))
-  prove times.has_no_better(problem, subset.subset_of(order), best)
 }

@@ -7,21 +7,6 @@ spec fn has_same_ends(a: Problem, b: Problem) -> Bool {
   a.start == b.start and a.finish == b.finish and a.departure == b.departure
 }
 
-spec fn is_timed_alike(a: Stop, b: Stop) -> Bool {
-  a.place == b.place and a.visit_length == b.visit_length and a.hours == b.hours
-}
-
-proof fn rewards_do_not_change_times(problem: Problem, relaxed: Problem, order: [Size]) {
-  require has_same_ends(problem, relaxed), identical(problem.travel, relaxed.travel)
-  require problem.stops.size == relaxed.stops.size
-  require every index, stop in problem.stops { is_timed_alike(stop, relaxed.stops[index]) }
-  claim rules.after_order(problem, order) == rules.after_order(relaxed, order)
-
-  if order.size > 0 {
-    rewards_do_not_change_times(problem, relaxed, order[..order.size - 1])
-  }
-}
-
 // Whether `alone` is the problem with just the stops at these indexes.
 spec fn is_cut_down(problem: Problem, alone: Problem, kept: [Size]) -> Bool {
   has_same_ends(problem, alone)
@@ -38,27 +23,6 @@ spec fn is_renumbered(kept: [Size], picks: [Size], order: [Size]) -> Bool {
   order.size == picks.size and every position, pick in picks { kept.get(pick) == order[position] }
 }
 
-proof fn picked_stops_keep_their_times(
-  problem: Problem,
-  alone: Problem,
-  kept: [Size],
-  picks: [Size],
-  order: [Size],
-) {
-  require is_cut_down(problem, alone, kept), is_renumbered(kept, picks, order)
-  claim rules.after_order(problem, order) == rules.after_order(alone, picks)
-
-  if order.size > 0 {
-    picked_stops_keep_their_times(
-      problem,
-      alone,
-      kept,
-      picks[..picks.size - 1],
-      order[..order.size - 1],
-    )
-  }
-}
-
 proof fn picked_stops_are_feasible(
   problem: Problem,
   alone: Problem,
@@ -71,7 +35,6 @@ proof fn picked_stops_are_feasible(
   require rules.is_feasible(alone, picks), every stop in alone.stops { stop.is_required }
   claim rules.is_feasible(problem, order)
 
-  picked_stops_keep_their_times(problem, alone, required, picks, order)
   prove every pick, index in required { order.has(index) } by { prove picks.has(pick) }
 }
 

@@ -55,10 +55,6 @@ internal proof fn rest_fits(route: Route, problem: Problem, others: [Size], posi
   decreases route.order.size - position
 
   if route.order.get(position) is some(stop) {
-    prove (others + [stop])[..others.size] == others
     rest_fits(route, problem, others + [stop], position + 1)
-    prove others + [stop] + route.order[position + 1..] == others + route.order[position..]
-  } else {
-    prove others + route.order[position..] == others
   }
 }
