@@ -13,7 +13,8 @@
 4. No stop is visited twice, and each reward counts exactly once.
 5. No stop with a positive reward is left out if it could simply be inserted somewhere.
 6. Every stop that's left out is listed, with the least extra time and the least detour that inserting it would need.
-7. In a small case, no other round earns more.
+7. In a small case, no other round earns more, and I'm only told that there's no round if that's true.
+8. My problem is only refused as invalid for a mistake that it has.
 
 ## Other rules
 - Of rounds that earn the same, the one that ends sooner is preferred.

@@ -74,19 +74,29 @@ These times are from bench/main.stet, on one core. A round with more visits take
 | 1,000 | by search | 2 to 9 s |
 | 5,000 | by search | 20 to 110 s |
 
-## What's proved, checked and tested
-planner/rules.stet states the rules exactly.
+## What's proved and tested
+The claims are on `plan` in rounds.stet, and planner/rules.stet defines their terms. None of them rests on a check at run time.
 
-**Proved** of every round that `plan` returns:
+**Proved** of every round that `plan` returns, of any size:
+- It fits the allowance, has every required stop, and visits no stop twice. Its reward is the sum of the visited stops' rewards.
 - The timetable can be followed. It leaves time for each journey and visit, and each visit lies within its stop's opening hours.
-- The reward is the sum of the visited stops' rewards.
+- It never waits needlessly. No timetable with the same order ends a visit, or the round, sooner.
 - No omitted stop with a positive reward could be inserted at any position without breaking the opening hours or the allowance.
 - Each stop that isn't visited is listed once as omitted. Its extra time and overrun are right for its position, no position needs less, and it has no insertion only if none keeps the opening hours.
+- An omitted stop's detour is the least that it would add to the round's travel and visits, at any position.
 
-**Checked on every call,** and proved to be: the round fits the allowance, has every required stop, and visits no stop twice. If a bug in a solver broke one of these, `plan` would panic and not return the round.
+**Proved** of a valid problem with at most `exact_up_to` stops:
+- It gets a round if there is one, so `impossible` is true.
+- No other round earns more, and none that earns as much ends sooner.
 
-**Only tested,** mostly against a model that tries every order:
-- That an exact round is the best there is, and that `impossible` is true.
-- That the search finds a round, and a good one.
-- That `plan` ends without a panic, even with the largest numbers.
-- An omission's `detour`, building a `Travel`, and refusing invalid input.
+**Proved** of every call:
+- `plan` ends, and never panics, even with the largest numbers. That doesn't say how long it takes, and it can still run out of memory.
+- A round `is_exact` just when the problem has at most `exact_up_to` stops. Only such a problem gets `impossible`, and only a larger one gets `not_found`.
+- `plan` and `Travel.of` fail with `Invalid` just when the input has a mistake, and they name one that it really has. `Travel.of` keeps each time as you gave it.
+
+The proofs take Stet's own libraries, such as `random`, to work as they say.
+
+**Only tested,** mostly against the exact solver or a slow model:
+- That the search finds a round when there is one, and a good one. The claims would allow `not_found` for every large problem.
+- That an optional stop which earns nothing is only visited as a shortcut.
+- That `Travel.measured` keeps the times that your own function gives.
