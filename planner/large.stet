@@ -33,6 +33,7 @@ fn first_route(problem: Problem, exact_up_to: StopCount, attempts: Size, seed: I
   required = problem.stops_where(stop => stop.is_required)
   prove rules.are_stops(problem, required)
   alone = Problem { ..problem, stops: items_at(problem.stops, required) }
+  proof fewer_stops_are_valid(problem, alone, required)
   found = if required.size <= exact_up_to {
     exact.best_order(alone)
   } else {

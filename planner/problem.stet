@@ -147,6 +147,7 @@ internal fn Problem.deadline(self) -> Int { @departure + @allowance }
 // The indexes of the stops that pass a test.
 internal fn Problem.stops_where(self, passes: fn(Stop) -> Bool) -> List<Size> {
   claim rules.has_no_repeats(result)
+  claim every i in 1..result.size { result[i - 1] < result[i] }
   claim every index in result { index < @stops.size and passes(@stops[index]) }
   claim every index, stop in @stops {
     if passes(stop) { result.has(index) }

@@ -150,20 +150,27 @@ internal fn Route.time_to(self, problem: Problem, from: Size, position: Size) ->
 // Returns none if the stop doesn't fit at this position.
 internal fn Route.slot_at(self, problem: Problem, stop: Size, position: Size) -> Slot? {
   proved require @is_for(problem), stop < problem.stops.size, position <= @order.size
-  claim if result is some(slot) { @has_room(problem, stop, slot) }
+  claim if result is some(slot) {
+    @has_room(problem, stop, slot) and slot.delay <= problem.deadline()
+  }
 
   leg = @legs[position]
   visited = try leg.from.visit(problem, stop)
   if visited.time > leg.latest_arrival { return none }
   arrives = visited.time + @time_to(problem, visited.place, position)
   if arrives > leg.latest_arrival { return none }
+
+  // The rest of the route is reached in time from the new visit.
+  prove rules.after_order(problem, @order[..position] + [stop]) == visited
   proof rest_fits(self, problem, @order[..position] + [stop], position)
   Slot { position, delay: arrives - leg.arrives }
 }
 
 internal fn Route.cheapest_slot(self, problem: Problem, stop: Size) -> Slot? {
   proved require @is_for(problem), stop < problem.stops.size
-  claim if result is some(slot) { @has_room(problem, stop, slot) }
+  claim if result is some(slot) {
+    @has_room(problem, stop, slot) and slot.delay <= problem.deadline()
+  }
 
   var cheapest: Slot? = none
   for position in 0..@legs.size {

@@ -18,6 +18,35 @@ spec fn is_cut_down(problem: Problem, alone: Problem, kept: [Size]) -> Bool {
     }
 }
 
+proof fn fewer_stops_are_valid(problem: Problem, alone: Problem, kept: [Size]) {
+  require rules.is_valid(problem), is_cut_down(problem, alone, kept)
+  require every i in 1..kept.size { kept[i - 1] < kept[i] }
+  claim rules.is_valid(alone)
+
+  fewer_stops_offer_less(problem, alone, kept, kept.size, problem.stops.size)
+}
+
+// The first `count` of the kept stops are all among the problem's first `limit`.
+proof fn fewer_stops_offer_less(
+  problem: Problem,
+  alone: Problem,
+  kept: [Size],
+  count: Int,
+  limit: Int,
+) {
+  require is_cut_down(problem, alone, kept), every i in 1..kept.size { kept[i - 1] < kept[i] }
+  require 0 <= count <= kept.size, 0 <= limit <= problem.stops.size
+  require count == 0 or kept[count - 1] < limit
+  claim alone.stops[..count].sum(stop => max(stop.reward, -stop.reward))
+    <= problem.stops[..limit].sum(stop => max(stop.reward, -stop.reward))
+  decreases limit
+
+  if limit > 0 {
+    is_kept = count > 0 and kept[count - 1] == limit - 1
+    fewer_stops_offer_less(problem, alone, kept, count - Int(is_kept), limit - 1)
+  }
+}
+
 // Whether `order` is `picks`, with each stop given its index in the whole problem.
 spec fn is_renumbered(kept: [Size], picks: [Size], order: [Size]) -> Bool {
   order.size == picks.size and every position, pick in picks { kept.get(pick) == order[position] }
