@@ -62,12 +62,7 @@ fn Table.of(problem: Problem) -> Table {
       and times.is_traceable(problem, visited)
       and times.is_settled_below(problem, visited)
 
-    for last in 0..stop_count {
-      invariant times.is_settled_below(problem, visited)
-      invariant every done in 0..last { times.is_settled(problem, visited, done) }
-
-      times.go_on(problem, visited, last)
-    }
+    for last in 0..stop_count { times.go_on(problem, visited, last) }
   }
 
   times

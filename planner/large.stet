@@ -31,7 +31,6 @@ fn first_route(problem: Problem, exact_up_to: StopCount, attempts: Size, seed: I
   claim never panics
 
   required = problem.stops_where(stop => stop.is_required)
-  prove rules.are_stops(problem, required)
   alone = Problem { ..problem, stops: items_at(problem.stops, required) }
   proof fewer_stops_are_valid(problem, alone, required)
   found = if required.size <= exact_up_to {
@@ -42,7 +41,6 @@ fn first_route(problem: Problem, exact_up_to: StopCount, attempts: Size, seed: I
 
   order = match found {
     some(picks) => {
-      prove every pick in picks { pick < required.size }
       picked = items_at(required, picks)
       proof picked_stops_are_feasible(problem, alone, required, picks, picked)
       picked

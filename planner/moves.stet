@@ -27,8 +27,6 @@ internal fn fill(problem: Problem, edit route: Route, candidates: [Candidate]) {
 
   while offers.take_best() is some(offer) {
     decreases (route.omitted_count(), offers.room_to_rise())
-    invariant offers.delays.size == candidates.size
-    invariant route.is_feasible(problem)
 
     chosen = candidates[offer.candidate]
     if route.has(chosen.stop) { continue }

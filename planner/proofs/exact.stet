@@ -113,6 +113,7 @@ proof fn stays_traceable(
     }
   } by {
     if later.entry(stops, stop) == earlier.entry(stops, stop) {
+      // An old time keeps its source.
       prove every previous in 0..later.stop_count {
         if earlier.comes_from(problem, stops, stop, previous) {
           later.comes_from(problem, stops, stop, previous)
@@ -120,6 +121,8 @@ proof fn stays_traceable(
       }
     } else {
       subset.adding_a_stop(later.stop_count, visited, stop)
+
+      // A new one comes from the state that was just gone on from.
       prove later.comes_from(problem, stops, stop, last)
     }
   }
