@@ -138,6 +138,39 @@ test "many appointments are all kept, when there's a way to keep them" {
   check(problem, plan(problem, Options { attempts: 1000 }))
 }
 
+// Repeats each stop's hours on the following days.
+fn repeat_hours(edit problem: Problem, day_length: Time, day_count: Size) {
+  for edit stop in problem.stops {
+    stop.hours = stop.hours.flat_map(window => List.filled_by(day_count, day => Window {
+      opens: window.opens + day * day_length,
+      closes: window.closes + day * day_length,
+    }))
+  }
+}
+
+// Ten hours of calls in a small town, in minutes. They're all required, and a round can make them.
+fn full_day(seed: Int) -> Problem {
+  var problem = samples.town(seed, 40, 600, false), rng = random.new(seed)
+  problem.departure = 8 * 60
+  problem.travel = Travel.of(problem.travel.rows.map(row => row.map(time => time.ceil_div(25))))
+  for edit stop in problem.stops {
+    opens = rng.between(8, 14) * 60
+    stop.hours = [Window { opens, closes: opens + rng.between(2, 6) * 60 }]
+  }
+
+  visits = plan(problem, Options { attempts: 300 }).visits
+  stops = visits.map(visit => Stop { ..problem.stops[visit.stop], is_required: true })
+  Problem { ..problem, stops }
+}
+
+test "a full day of required stops is still found when they're open all week" {
+  var problem = full_day(5)
+  expect not plan(problem).is_exact
+
+  repeat_hours(edit problem, 24 * 60, 7)
+  check(problem, plan(problem))
+}
+
 test "a required stop, or the finish, can be reached through a stop with a penalty" {
   travel = Travel.of([[0, 1, max_time], [max_time, 0, 1], [1, max_time, 0]])
   options = each(exactly, by_search)
