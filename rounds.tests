@@ -171,6 +171,32 @@ test "a full day of required stops is still found when they're open all week" {
   check(problem, plan(problem))
 }
 
+fn visits_in(problem: Problem, options: Options) -> List<Visit>? {
+  planned = plan(problem, options) catch NoRound(_) { return none }
+  check(problem, planned)
+  planned.visits
+}
+
+test "windows that no visit could use in time never change the round" (seed: Int) {
+  problem = each(model.odd_problem(seed, 8), with_appointments(seed, 10, 1500))
+  options = each(exactly, Options { ..by_search, attempts: 20 })
+  deadline = problem.departure + problem.allowance
+  var cluttered = copy problem, rng = random.new(seed)
+  for edit stop in cluttered.stops {
+    for _ in 0..10 {
+      opens = rng.below(2 * deadline + 1)
+      closes = opens + rng.below(2 * stop.visit_length + 1)
+      if max(opens, problem.departure) + stop.visit_length > min(closes, deadline) {
+        stop.hours.push(Window { opens, closes })
+      }
+    }
+
+    rng.shuffle(edit stop.hours)
+  }
+
+  expect visits_in(cluttered, options) == visits_in(problem, options)
+}
+
 test "a required stop, or the finish, can be reached through a stop with a penalty" {
   travel = Travel.of([[0, 1, max_time], [max_time, 0, 1], [1, max_time, 0]])
   options = each(exactly, by_search)
