@@ -22,4 +22,5 @@
 - A round with no visits is valid. It still travels from the start to the finish.
 - Going from a place to itself takes the time on the table's diagonal, which needn't be 0.
 - Windows that touch or overlap aren't joined: a visit has to lie within one of them.
+- A window that no visit could use within the allowance, such as a later day's, never changes the round. It still counts toward an omitted stop's extra time.
 - A window that closes before it opens is refused. For one that runs past midnight, keep counting, as in 1320 to 1560.

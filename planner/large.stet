@@ -3,6 +3,7 @@
 part proofs/large
 
 import ./exact
+import ./hours
 import ./problem { Problem, Stop, Travel, max_time }
 import ./route { Route }
 import ./rules
@@ -20,8 +21,13 @@ pub fn good_order(
   claim if result is some(order) { rules.is_feasible(problem, order) }
   claim never panics
 
-  first = try first_route(problem, exact_up_to, attempts, seed)
-  search.improve(problem, first, attempts, seed, _ => false).order
+  // `gather` lifts the allowance, so with later windows it would put awkward stops off to another
+  // day.
+  narrowed = hours.during_round(problem)
+  first = try first_route(narrowed, exact_up_to, attempts, seed)
+  order = search.improve(narrowed, first, attempts, seed, _ => false).order
+  proof hours.stays_feasible(problem, narrowed, order)
+  order
 }
 
 // Any route that has every required stop.
