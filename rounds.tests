@@ -197,6 +197,14 @@ test "windows that no visit could use in time never change the round" (seed: Int
   expect visits_in(cluttered, options) == visits_in(problem, options)
 }
 
+// This relies on a test's own limit on its work, so it mustn't call `set_time_limit`.
+test "a long tour of stops with daily hours doesn't take long to plan" {
+  var problem = samples.town(0, 200, 1440, true)
+  repeat_hours(edit problem, 2000, 1000)
+  problem.allowance = 1000 * 2000
+  expect plan(problem, Options { attempts: 2000 }).omitted.is_empty()
+}
+
 test "a required stop, or the finish, can be reached through a stop with a penalty" {
   travel = Travel.of([[0, 1, max_time], [max_time, 0, 1], [1, max_time, 0]])
   options = each(exactly, by_search)
