@@ -197,12 +197,28 @@ test "windows that no visit could use in time never change the round" (seed: Int
   expect visits_in(cluttered, options) == visits_in(problem, options)
 }
 
-// This relies on a test's own limit on its work, so it mustn't call `set_time_limit`.
+// These two rely on a test's own limit on its work, so they mustn't call `set_time_limit`.
 test "a long tour of stops with daily hours doesn't take long to plan" {
   var problem = samples.town(0, 200, 1440, true)
   repeat_hours(edit problem, 2000, 1000)
   problem.allowance = 1000 * 2000
   expect plan(problem, Options { attempts: 2000 }).omitted.is_empty()
+}
+
+test "neither solver is slowed by thousands of windows, in any order and on any days" {
+  (stop_count, is_required) = each((16, false), (60, false), (60, true))
+  var problem = samples.town(0, stop_count, 1440, true), rng = random.new(0)
+  repeat_hours(edit problem, 2000, 3000)
+  for edit stop in problem.stops {
+    stop.is_required = is_required
+    stop.hours += rng.sample(stop.hours, 1000)
+    rng.shuffle(edit stop.hours)
+  }
+
+  (first_day, day_count) = each((0, 100), (0, 3000), (2900, 100))
+  problem.departure = first_day * 2000
+  problem.allowance = day_count * 2000
+  expect plan(problem, Options { attempts: 1000 }).omitted.is_empty()
 }
 
 test "a required stop, or the finish, can be reached through a stop with a penalty" {

@@ -1,5 +1,6 @@
 // What a caller asks for: the stops, the travel times between places, and the allowance.
 
+import cost
 import ./rules
 
 // Several times of this size can be added up in 64 bits.
@@ -180,6 +181,9 @@ internal fn Stop.earliest_end(self, arrival: Int) -> Time? {
       result is some(end) and end <= max(arrival, window.opens) + @visit_length
     }
   }
+
+  // The solvers call this millions of times, so it mustn't look at every window.
+  claim cost.steps() <= 100
 
   var earliest: Time? = none
   for window in @hours {

@@ -3,6 +3,7 @@
 
 part proofs/route
 
+import cost
 import ./problem { Problem, Stop }
 import ./rewards
 import ./rules
@@ -106,6 +107,8 @@ fn latest_begin(stop: Stop, leave_by: Int) -> Int {
       arrival <= result and can_end_by(stop, result, leave_by)
     }
   }
+
+  claim cost.steps() <= 100
 
   var latest = 0
   for window in stop.hours {
