@@ -6,6 +6,7 @@
 pub module
 
 import ./planner/exact
+import ./planner/hours
 import ./planner/large
 import ./planner/omission
 import ./planner/problem as problems
@@ -84,13 +85,18 @@ pub fn plan(problem: Problem, options: Options = Options {}) -> Round fails Inva
   proof rules.every_round_has_a_feasible_order(problem)
   problems.validate(problem)
   prove rules.is_valid(problem)  // Everything below relies on this.
+  tidy = hours.tidied(problem)
+  proof hours.orders_fare_alike(problem, tidy)
+
   is_exact = problem.stops.size <= options.exact_up_to
   order = if is_exact {
-    exact.best_order(problem) else fail NoRound.impossible
+    exact.best_order(tidy) else fail NoRound.impossible
   } else {
-    large.good_order(problem, options.exact_up_to, options.attempts, options.seed)
+    large.good_order(tidy, options.exact_up_to, options.attempts, options.seed)
       else fail NoRound.not_found
   }
 
-  round.complete(problem, order, is_exact)
+  planned = round.complete(tidy, order, is_exact)
+  proof hours.rules_still_hold(problem, tidy, planned)
+  planned
 }

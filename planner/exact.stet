@@ -23,7 +23,7 @@ data Ending { visited: Subset, last: Member?, reward: Int, finishes: Int }
 // The order that earns the most, and of those ends soonest. Returns none if no round is possible.
 pub fn best_order(problem: Problem) -> List<Size>? {
   require problem.stops.size <= subset.max_stops
-  proved require rules.is_valid(problem)
+  proved require rules.is_ready(problem)
   claim never panics
   claim match result {
     some(order) => rules.is_feasible(problem, order)
@@ -46,7 +46,7 @@ pub fn best_order(problem: Problem) -> List<Size>? {
 }
 
 fn Table.of(problem: Problem) -> Table {
-  proved require rules.is_valid(problem), problem.stops.size <= subset.max_stops
+  proved require rules.is_ready(problem), problem.stops.size <= subset.max_stops
   claim result.stop_count == problem.stops.size
   claim result.is_traceable(problem, 1 << result.stop_count)
   claim result.is_settled_below(problem, 1 << result.stop_count)

@@ -1,3 +1,4 @@
+import ./hours
 import ./model
 import ./problem { Stop, Travel }
 import ./samples { open_between, shop, street }
@@ -6,7 +7,7 @@ test "it does as well as trying every order" {
   for seed in 0..700 {
     problem = model.odd_problem(seed, seed % 7)
     best = model.best_outcome(problem)
-    match best_order(problem) {
+    match best_order(hours.tidied(problem)) {
       some(order) => expect best is not none and model.outcome(problem, order) == best
       none => expect best is none
     }

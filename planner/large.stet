@@ -17,7 +17,7 @@ pub fn good_order(
   attempts: Size,
   seed: Int,
 ) -> List<Size>? {
-  proved require rules.is_valid(problem)
+  proved require rules.is_ready(problem)
   claim if result is some(order) { rules.is_feasible(problem, order) }
   claim never panics
 
@@ -32,7 +32,7 @@ pub fn good_order(
 
 // Any route that has every required stop.
 fn first_route(problem: Problem, exact_up_to: StopCount, attempts: Size, seed: Int) -> Route? {
-  proved require rules.is_valid(problem)
+  proved require rules.is_ready(problem)
   claim if result is some(route) { route.is_feasible(problem) }
   claim never panics
 
@@ -74,7 +74,7 @@ fn items_at<T: Copy>(items: [T], indexes: [Size]) -> List<T> {
 // Searches with a reward for just the required stops. The allowance is lifted, so that a route
 // which has them all but takes too long can be shortened bit by bit.
 fn gather(problem: Problem, attempts: Size, seed: Int) -> List<Size>? {
-  proved require rules.is_valid(problem)
+  proved require rules.is_ready(problem)
   claim if result is some(order) { rules.is_feasible(problem, order) }
   claim never panics
 
@@ -94,8 +94,8 @@ fn is_gathered(problem: Problem, route: Route) -> Bool {
 // A leg that's longer than the allowance is no use, however long it is. Cutting it to just over
 // that lets `gather` hold a route with such legs while it looks for ways around them.
 fn with_short_legs(problem: Problem) -> Problem {
-  proved require rules.is_valid(problem)
-  claim rules.is_valid(result) and is_shortened(problem, result)
+  proved require rules.is_ready(problem)
+  claim rules.is_ready(result) and is_shortened(problem, result)
   claim never panics
 
   travel = Travel.measured(problem.travel.rows.size, (from, to) => {

@@ -28,7 +28,7 @@ data Trial { position: Size, progress: Progress }
 
 // `finishes` is when the round ends without the stop.
 internal fn Omission.of(problem: Problem, order: [Size], finishes: Int, stop: Size) -> Omission {
-  proved require rules.is_valid(problem), rules.are_stops(problem, order)
+  proved require rules.is_ready(problem), rules.are_stops(problem, order)
   proved require stop < problem.stops.size, finishes >= 0
   claim result.stop == stop
   claim rules.is_least_detour(problem, order, stop, result.detour)
@@ -84,7 +84,7 @@ fn least_detour(problem: Problem, order: [Size], index: Size) -> Int {
 
 // The position for a stop that ends the round soonest, and the time at which it then ends.
 fn soonest_finish(problem: Problem, order: [Size], stop: Size) -> (Size, Int)? {
-  proved require rules.is_valid(problem), rules.are_stops(problem, order)
+  proved require rules.is_ready(problem), rules.are_stops(problem, order)
   proved require stop < problem.stops.size
   claim if result is some((position, time)) {
     position <= order.size
@@ -134,14 +134,14 @@ fn soonest_finish(problem: Problem, order: [Size], stop: Size) -> (Size, Int)? {
 }
 
 fn begin_trial(problem: Problem, before: Progress?, stop: Size, position: Size) -> Trial? {
-  proved require rules.is_valid(problem), stop < problem.stops.size
+  proved require rules.is_ready(problem), stop < problem.stops.size
   proved require if before is some(from) { rules.is_place(problem, from.place) }
 
   Trial { position, progress: try before?.visit(problem, stop) }
 }
 
 fn advance(problem: Problem, trial: Trial?, stop: Size) -> Trial? {
-  proved require rules.is_valid(problem), stop < problem.stops.size
+  proved require rules.is_ready(problem), stop < problem.stops.size
   proved require if trial is some(from) { rules.is_place(problem, from.progress.place) }
 
   before = try trial

@@ -170,29 +170,13 @@ internal fn Problem.last_leg(self, from: Size) -> Time {
 
 // The soonest that a visit can be over, or none if no window has room for it after this arrival.
 internal fn Stop.earliest_end(self, arrival: Int) -> Time? {
-  claim if result is some(end) {
-    any window in @hours {
-      end == max(arrival, window.opens) + @visit_length and end <= window.closes
-    }
-  }
-
-  claim every window in @hours {
-    if max(arrival, window.opens) + @visit_length <= window.closes {
-      result is some(end) and end <= max(arrival, window.opens) + @visit_length
-    }
-  }
+  proved require rules.has_tidy_hours(self)
+  claim result == rules.earliest_end(self, arrival)
 
   // The solvers call this millions of times, so it mustn't look at every window.
   claim cost.steps() <= 100
 
-  var earliest: Time? = none
-  for window in @hours {
-    begin = max(arrival, window.opens)
-    if begin > window.closes - @visit_length { continue }
-    end = begin + @visit_length
-    if earliest is some(other) and other <= end { continue }
-    earliest = end
-  }
-
-  earliest
+  missed = @hours.partition_point(window => window.closes - @visit_length < arrival)
+  next = try @hours.get(missed)
+  max(arrival, next.opens) + @visit_length
 }

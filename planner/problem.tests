@@ -26,13 +26,3 @@ test "the rewards have to add up in 64 bits, whatever their signs" {
   other = Stop { place: 1, reward: each(1, -1, Int.min_value()) }
   expect validate(with_stops([largest, other])) fails :rewards_too_large
 }
-
-test "a visit takes the first window with room for all of it" {
-  hours = [Window { opens: 14, closes: 18 }, Window { opens: 9, closes: 12 }]
-  shop = Stop { place: 0, reward: 1, visit_length: 2, hours }
-  expect shop.earliest_end(0) == 11
-  expect shop.earliest_end(10) == 12
-  expect shop.earliest_end(11) == 16
-  expect shop.earliest_end(17) is none
-  expect Stop { ..shop, hours: [] }.earliest_end(0) is none
-}

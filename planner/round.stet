@@ -19,7 +19,7 @@ pub data Round {
 
 // Inserts any rewarding stop that still fits.
 pub fn complete(problem: Problem, proposal: [Size], is_exact: Bool) -> Round {
-  proved require rules.is_valid(problem), rules.is_feasible(problem, proposal)
+  proved require rules.is_ready(problem), rules.is_feasible(problem, proposal)
   claim never panics
   claim rules.all_hold(problem, result)
   claim result.is_exact == is_exact
@@ -55,7 +55,7 @@ pub fn complete(problem: Problem, proposal: [Size], is_exact: Bool) -> Round {
 }
 
 fn omissions(problem: Problem, order: [Size], finishes: Int) -> List<Omission> {
-  proved require rules.is_valid(problem), rules.are_stops(problem, order), finishes >= 0
+  proved require rules.is_ready(problem), rules.are_stops(problem, order), finishes >= 0
   claim rules.explains_omissions(problem, order, finishes, result)
 
   var omitted = List<Omission>()

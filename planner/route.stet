@@ -27,7 +27,7 @@ internal type Route {
 
 // Whether the route keeps this problem's opening hours and allowance, and its figures are right.
 internal spec fn Route.is_for(self, problem: Problem) -> Bool {
-  rules.is_valid(problem)
+  rules.is_ready(problem)
     and rules.fits(problem, @order)
     and rules.finish_time(problem, @order) == @finishes
     and rules.reward_of(problem, @order) == @reward
@@ -54,7 +54,7 @@ internal data Slot { position: Size, delay: Int }
 
 // Returns none if the order breaks the opening hours or the allowance.
 internal fn Route.of(problem: Problem, take order: List<Size>) -> Route? {
-  proved require rules.is_valid(problem),
+  proved require rules.is_ready(problem),
     rules.are_stops(problem, order),
     rules.has_no_repeats(order)
   claim never panics
@@ -101,7 +101,8 @@ internal fn Route.of(problem: Problem, take order: List<Size>) -> Route? {
 
 // The latest that a visit can begin, given that it can be over by `leave_by`.
 fn latest_begin(stop: Stop, leave_by: Int) -> Int {
-  proved require leave_by >= 0
+  proved require rules.has_tidy_hours(stop)
+  proved require any window in stop.hours { window.opens + stop.visit_length <= leave_by }
   claim every arrival: Int {
     if can_end_by(stop, arrival, leave_by) {
       arrival <= result and can_end_by(stop, result, leave_by)
@@ -110,13 +111,8 @@ fn latest_begin(stop: Stop, leave_by: Int) -> Int {
 
   claim cost.steps() <= 100
 
-  var latest = 0
-  for window in stop.hours {
-    begin = min(window.closes, leave_by) - stop.visit_length
-    if begin >= window.opens { latest = max(latest, begin) }
-  }
-
-  latest
+  opened = stop.hours.partition_point(window => window.opens + stop.visit_length <= leave_by)
+  min(stop.hours[opened - 1].closes, leave_by) - stop.visit_length
 }
 
 internal fn Route.has(self, stop: Size) -> Bool {

@@ -125,6 +125,20 @@ pub spec fn is_valid(problem: Problem) -> Bool {
     and rewards_add_up(problem)
 }
 
+// What the planner's own code needs of a problem. `hours.tidied` gets any valid one ready.
+pub spec fn is_ready(problem: Problem) -> Bool {
+  is_valid(problem) and every stop in problem.stops { has_tidy_hours(stop) }
+}
+
+// Each window has room for a visit, and they both open and close in order.
+pub spec fn has_tidy_hours(stop: Stop) -> Bool {
+  every later, window in stop.hours {
+    window.opens + stop.visit_length <= window.closes and every earlier in 0..later {
+      stop.hours[earlier].opens <= window.opens and stop.hours[earlier].closes <= window.closes
+    }
+  }
+}
+
 // Whether the problem really has this mistake.
 pub spec fn has_mistake(problem: Problem, mistake: Invalid) -> Bool {
   match mistake {
@@ -164,11 +178,37 @@ pub spec fn journey_to_finish(problem: Problem, from: Int) -> Time {
   }
 }
 
+// The soonest that a visit can be over, or none if no window has room for it after this arrival.
+pub spec fn earliest_end(stop: Stop, arrival: Int) -> Time? {
+  claim if result is some(end) {
+    any window in stop.hours {
+      end == max(arrival, window.opens) + stop.visit_length and end <= window.closes
+    }
+  }
+
+  claim every window in stop.hours {
+    if max(arrival, window.opens) + stop.visit_length <= window.closes {
+      result is some(end) and end <= max(arrival, window.opens) + stop.visit_length
+    }
+  }
+
+  var earliest: Time? = none
+  for window in stop.hours {
+    begin = max(arrival, window.opens)
+    if begin > window.closes - stop.visit_length { continue }
+    end = begin + stop.visit_length
+    if earliest is some(other) and other <= end { continue }
+    earliest = end
+  }
+
+  earliest
+}
+
 // The progress after one more visit, made as early as it can be, or none if the stop is closed.
 pub spec fn after_visit(problem: Problem, before: Progress?, index: Size) -> Progress? {
   from = try before
   stop = try problem.stops.get(index)
-  time = try stop.earliest_end(from.time + journey(problem, from.place, stop.place))
+  time = try earliest_end(stop, from.time + journey(problem, from.place, stop.place))
   Progress { place: stop.place, time }
 }
 

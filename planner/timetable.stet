@@ -17,7 +17,7 @@ internal fn set_out(problem: Problem) -> Progress {
 
 // Travels to a stop and visits it. Returns none if it's closed by then.
 internal fn Progress.visit(self, problem: Problem, index: Size) -> Progress? {
-  proved require rules.is_valid(problem),
+  proved require rules.is_ready(problem),
     rules.is_place(problem, @place),
     index < problem.stops.size
   claim result == rules.after_visit(problem, self, index)
@@ -37,7 +37,7 @@ internal fn Progress.finish(self, problem: Problem) -> Int {
 
 // Returns none if the order can't keep the opening hours. It doesn't look at the allowance.
 internal fn Timetable.of(problem: Problem, order: [Size]) -> Timetable? {
-  proved require rules.is_valid(problem), rules.are_stops(problem, order)
+  proved require rules.is_ready(problem), rules.are_stops(problem, order)
   claim (result is none) == (rules.finish_time(problem, order) is none)
   claim if result is some(timetable) {
     timetable.visits.map(visit => visit.stop) == order

@@ -10,7 +10,7 @@
 part of exact
 
 spec fn Table.is_for(self, problem: Problem) -> Bool {
-  rules.is_valid(problem) and @stop_count == problem.stops.size
+  rules.is_ready(problem) and @stop_count == problem.stops.size
 }
 
 spec fn Table.has_state(self, visited: Int, last: Int?) -> Bool {

@@ -33,3 +33,62 @@ proof fn narrowing_never_saves_time(problem: Problem, narrowed: Problem, order: 
     narrowing_never_saves_time(problem, narrowed, order[..order.size - 1])
   }
 }
+
+// Whether `tidy` is the same problem, with hours that allow just the same visits.
+pub spec fn is_equivalent(problem: Problem, tidy: Problem) -> Bool {
+  is_narrowed(problem, tidy)
+    and every index, stop in problem.stops { loses_no_visit(stop, tidy.stops[index]) }
+}
+
+spec fn loses_no_visit(stop: Stop, tidy: Stop) -> Bool {
+  every window in stop.hours {
+    if window.opens + stop.visit_length <= window.closes { is_covered(window, tidy.hours) }
+  }
+}
+
+spec fn is_covered(window: Window, hours: [Window]) -> Bool {
+  any wider in hours {
+    wider.opens <= window.opens and window.closes <= wider.closes
+  }
+}
+
+pub proof fn orders_fare_alike(problem: Problem, tidy: Problem) {
+  require is_equivalent(problem, tidy)
+  claim every order: List<Size> {
+    rules.is_feasible(problem, order) == rules.is_feasible(tidy, order)
+      and rules.finish_time(problem, order) == rules.finish_time(tidy, order)
+      and rules.reward_of(problem, order) == rules.reward_of(tidy, order)
+  } by {
+    visits_end_alike(problem, tidy, order)
+  }
+}
+
+pub proof fn rules_still_hold(problem: Problem, tidy: Problem, round: Round) {
+  require is_equivalent(problem, tidy), rules.all_hold(tidy, round)
+  claim rules.all_hold(problem, round)
+
+  orders_fare_alike(problem, tidy)
+  prove every order: List<Size> {
+    rules.after_order(problem, order) == rules.after_order(tidy, order)
+      and rules.busy_time(problem, order) == rules.busy_time(tidy, order)
+  } by {
+    visits_end_alike(problem, tidy, order)
+    busy_times_are_alike(problem, tidy, problem.start, order)
+  }
+}
+
+proof fn visits_end_alike(problem: Problem, tidy: Problem, order: [Size]) {
+  require is_equivalent(problem, tidy)
+  claim rules.after_order(problem, order) == rules.after_order(tidy, order)
+
+  if order.size > 0 { visits_end_alike(problem, tidy, order[..order.size - 1]) }
+}
+
+proof fn busy_times_are_alike(problem: Problem, tidy: Problem, from: Int, order: [Size]) {
+  require is_narrowed(problem, tidy)
+  claim rules.busy_time_from(problem, from, order) == rules.busy_time_from(tidy, from, order)
+
+  if order.size > 0 {
+    busy_times_are_alike(problem, tidy, rules.place_of(problem, order[0]), order[1..])
+  }
+}

@@ -2,8 +2,8 @@
 
 part of rules
 
-// `finish_time` calls the planner's own `earliest_end`, so this holds it to the timetables that
-// someone could follow: it never rules out the order of one, and none of them ends sooner.
+// This holds `finish_time` to the timetables that someone could follow: it never rules out the
+// order of one, and none of them ends sooner.
 pub proof fn no_timetable_ends_sooner(problem: Problem, visits: [Visit], finishes: Int) {
   require can_be_followed(problem, visits, finishes)
   claim finish_time(problem, visits.map(visit => visit.stop)) is some(time) and time <= finishes
