@@ -215,6 +215,7 @@ fn is_quicker_reversed(problem: Problem, route: Route, first: Size, last: Size) 
     spec done = route.order[..first] + run[at + 1..].reversed()
     prove (route.order[..first] + run[at..].reversed())[..done.size] == done
     progress = progress.visit(problem, stop) else return false
+    if progress.time >= out.arrives { return false }  // It's already too late to save any time.
   }
 
   if progress.time + route.time_to(problem, progress.place, last + 1) >= out.arrives {
