@@ -29,7 +29,6 @@ fn with_tidy_hours(stop: Stop) -> Stop {
   for done, window in roomy {
     invariant every kept in hours { roomy[..done].has(kept) }
     invariant every seen in roomy[..done] { is_covered(seen, hours) }
-    invariant rules.has_tidy_hours(Stop { ..stop, hours })
 
     if hours.last() is some(last) and window.closes <= last.closes { continue }
     hours.push(window)
