@@ -5,6 +5,7 @@
 - **Must a visit end by closing time, or only begin by then?** Taken as end. For a last admission, add the visit's length to the closing time.
 - **Is a travel cost a time?** Taken as yes, since it shares one allowance with the visits.
 - **What is an omitted stop's extra time?** Taken as how much later the round would end with that stop inserted at its best position, and the others kept in order. Opening hours may rule out every position, so each omitted stop also gets its plain detour, which ignores them.
+- **Should the search find its way through a chain of optional stops?** Taken as no, since a travel time is meant to be that of the quickest way. If a table gives a huge time for "no road", and the finish can only be reached through two optional stops in a row, 16 stops get a round but 17 can get `not_found`. The alternative is to add path finding to the search.
 
 ## Rules that must always hold
 1. My round ends within my allowance.

@@ -47,7 +47,7 @@ Times are whole numbers from 0 to 10^18, in one unit of your choice. A `Time` ou
 | `Travel` | The time from each place to each other, by `Travel.of(rows)` or `Travel.measured(place_count, (from, to) => …)`. The two directions may differ. Give the time of the quickest way, since the planner doesn't find paths through a road network. |
 | `Options` | An optional second argument of `plan`: `exact_up_to` (16 stops, and at most 24), `attempts` (10,000) and `seed` (0). The same problem and options always give the same round. |
 
-A visit has to begin and end within one window. An early arrival waits, and waiting uses up the allowance.
+A visit has to begin and end within one window. An early arrival waits, and waiting uses up the allowance. The clock ends at 10^18, so no visit can end after that, even at a stop that's always open.
 
 ### What comes out
 A `stop` here is an index into your list.
@@ -64,6 +64,8 @@ A `stop` here is an index into your list.
 ## How it works
 A small problem is solved exactly, over the subsets of its stops. For a larger one, a search first fits in the required stops, and then inserts, drops, exchanges and reorders stops. It may miss the best round: on random towns it averaged within 1% of the best that any run found for 100 stops, and about 3% for 400. More attempts or other seeds can help.
 
+The search can also say `not_found` when there is a round. On random towns whose required stops filled the whole allowance, that happened to 3% or fewer with up to 60 such stops, and to one of ten with about 160. If every round has to pass through two or more optional stops in a row, because the direct time is too long, more attempts may not help.
+
 These times are from bench/main.stet, on one core. A round with more visits takes longer.
 
 | Stops | Solved | Time |
@@ -73,6 +75,8 @@ These times are from bench/main.stet, on one core. A round with more visits take
 | 100 | by search | 0.5 s |
 | 1,000 | by search | 2 to 9 s |
 | 5,000 | by search | 20 to 110 s |
+
+A round over many days of opening hours is slower: 600 visits in 90 days, chosen from 1,000 stops, took about a minute. If a large problem has at most `exact_up_to` required stops, those are first ordered exactly, with the time and memory that this takes.
 
 ## What's proved and tested
 The claims are on `plan` in rounds.stet, and planner/rules.stet defines their terms. None of them rests on a check at run time.
@@ -99,4 +103,5 @@ The proofs take Stet's own libraries, such as `random`, to work as they say.
 **Only tested,** mostly against the exact solver or a slow model:
 - That the search finds a round when there is one, and a good one. The claims would allow `not_found` for every large problem.
 - That an optional stop which earns nothing is only visited as a shortcut.
+- That a window which no visit could use within the allowance never changes which round you get.
 - That `Travel.measured` keeps the times that your own function gives.
