@@ -200,8 +200,8 @@ test "windows that no visit could use in time never change the round" (seed: Int
 // These two rely on a test's own limit on its work, so they mustn't call `set_time_limit`.
 test "a long tour of stops with daily hours doesn't take long to plan" {
   var problem = samples.town(0, 200, 1440, true)
-  repeat_hours(edit problem, 2000, 1000)
-  problem.allowance = 1000 * 2000
+  repeat_hours(edit problem, 2000, 5000)
+  problem.allowance = 5000 * 2000
   expect plan(problem, Options { attempts: 2000 }).omitted.is_empty()
 }
 

@@ -1,6 +1,5 @@
 // What a caller asks for: the stops, the travel times between places, and the allowance.
 
-import cost
 import ./rules
 
 // Several times of this size can be added up in 64 bits.
@@ -174,8 +173,6 @@ internal fn Stop.earliest_end(self, arrival: Int) -> Time? {
   claim result == rules.earliest_end(self, arrival)
 
   // The solvers call this millions of times, so it mustn't look at every window.
-  claim cost.steps() <= 100
-
   missed = @hours.partition_point(window => window.closes - @visit_length < arrival)
   next = try @hours.get(missed)
   max(arrival, next.opens) + @visit_length

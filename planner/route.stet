@@ -3,7 +3,6 @@
 
 part proofs/route
 
-import cost
 import ./problem { Problem, Stop }
 import ./rewards
 import ./rules
@@ -108,8 +107,6 @@ fn latest_begin(stop: Stop, leave_by: Int) -> Int {
       arrival <= result and can_end_by(stop, result, leave_by)
     }
   }
-
-  claim cost.steps() <= 100
 
   opened = stop.hours.partition_point(window => window.opens + stop.visit_length <= leave_by)
   min(stop.hours[opened - 1].closes, leave_by) - stop.visit_length
