@@ -1,13 +1,10 @@
 # Notes
 
 ## Open questions about the spec
-- **May the round leave later, to save waiting?** Taken as no. It leaves at the given time, and waiting uses up the allowance.
-- **Must a visit end by closing time, or only begin by then?** Taken as end. For a last admission, add the visit's length to the closing time.
-- **Is a travel cost a time?** Taken as yes, since it shares one allowance with the visits.
-- **What is an omitted stop's extra time?** Taken as how much later the round would end with that stop inserted at its best position, and the others kept in order. Opening hours may rule out every position, so each omitted stop also gets its plain detour, which ignores them.
-- **Should the search find its way through a chain of optional stops?** Taken as no, since a travel time is meant to be that of the quickest way. If a table gives a huge time for "no road", and the finish can only be reached through two optional stops in a row, 16 stops get a round but 17 can get `not_found`. The alternative is to add path finding to the search.
+None.
 
 ## Rules that must always hold
+Of a round:
 1. My round ends within my allowance.
 2. I can follow the timetable: it leaves time for each journey and visit, and never has me visit a stop that's closed, or wait longer than I must.
 3. Every stop that I marked as required is in the round, or I'm told that there's no round.
@@ -17,11 +14,35 @@
 7. In a small case, no other round earns more, and I'm only told that there's no round if that's true.
 8. My problem is only refused as invalid for a mistake that it has.
 
+Of a trip of several days:
+
+9. No stop is visited twice in my trip, each reward counts once, and every required stop is on some day, or I'm told that there's no trip.
+10. I can follow every day's timetable, as in rule 2, and it ends within that day's allowance.
+11. No stop with a positive reward is left out if it could simply be inserted into any day.
+12. Every stop that's left out is listed once, with its least detour and its best insertion over all the days.
+13. In a small case, however many days it has, no other trip earns more, or as much with less time out, and I'm only told that there's no trip if that's true.
+14. My trip is only refused as invalid for a mistake that it has.
+
 ## Other rules
+These hold for a round, and for each day of a trip:
+- It leaves at the given time, even if leaving later would save waiting.
+- A visit has to end by closing time. For a last admission, add the visit's length to the closing time.
+- A travel cost is a time, and shares one allowance with the visits.
+- The search needn't find its way through two optional stops in a row, since a travel time is meant to be that of the quickest way.
 - Of rounds that earn the same, the one that ends sooner is preferred.
 - An optional stop whose reward is zero or negative is only visited where it serves as a shortcut.
 - A round with no visits is valid. It still travels from the start to the finish.
 - Going from a place to itself takes the time on the table's diagonal, which needn't be 0.
 - Windows that touch or overlap aren't joined: a visit has to lie within one of them.
 - A window that no visit could use within the allowance, such as a later day's, never changes the round. It still counts toward an omitted stop's extra time.
+- An omitted stop's extra time is how much later the round would end with the other visits kept in order.
 - A window that closes before it opens is refused. For one that runs past midnight, keep counting, as in 1320 to 1560.
+
+These hold for a trip:
+- It needs at least one day, and a day can't depart before the previous day's departure plus allowance. A refusal for a day's mistake names the day.
+- Unused allowance doesn't carry over, and each day leaves from its own start, wherever the previous one ended.
+- If any day can't reach its finish in time, there's no trip.
+- Of trips that earn the same, the one with the least time out is preferred: the sum of each day's finishing time minus its departure.
+- A window that no day could use never changes the visits.
+- An omitted stop's best insertion has the least overrun, then the least extra time, then the earliest day. One that would end its day after the next day's departure doesn't count.
+- A trip of one day gives the same round as planning that day alone.
