@@ -2,6 +2,7 @@
 
 import random
 import ./problem { Problem, Stop, Time, Travel, Window }
+import ./trip_problem { Day, TripProblem }
 
 // The places lie along a street, ten minutes apart, and the round starts at one end.
 pub fn street(stops: [Stop], allowance: Time) -> Problem {
@@ -9,6 +10,13 @@ pub fn street(stops: [Stop], allowance: Time) -> Problem {
   travel = Travel.measured(last_place + 1, (from, to) => 10 * (from - to).abs())
   Problem { stops, travel, allowance }
 }
+
+// Places 0 to 6 lie along the same street.
+pub fn street_trip(stops: [Stop], days: [Day]) -> TripProblem {
+  TripProblem { stops, travel: Travel.measured(7, (from, to) => 10 * (from - to).abs()), days }
+}
+
+pub fn day_at(departure: Time, allowance: Time) -> Day { Day { departure, allowance } }
 
 // A stop that takes five minutes, and is always open.
 pub fn shop(place: Size, reward: Int = 1) -> Stop { Stop { place, reward, visit_length: 5 } }
