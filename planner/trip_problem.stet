@@ -1,5 +1,6 @@
 // What a caller asks of a trip: the stops, the travel times between places, and the days.
 
+import ./hours
 import ./problem as problems { Finish, Problem, Stop, Time, Travel, Invalid }
 
 // One day of a trip. Its fields mean what a `Problem`'s do.
@@ -41,6 +42,11 @@ pub fn validate(problem: TripProblem) fails Invalid | InvalidDays {
 
   // Any mistake that's left is in the stops, which are the same on every day.
   problems.validate(problem.on(problem.days[0]))
+}
+
+// The same trip, with each stop's windows in order.
+pub fn tidied(problem: TripProblem) -> TripProblem {
+  TripProblem { ..problem, stops: hours.tidied(problem.on(problem.days[0])).stops }
 }
 
 // The problem of one day's round. Its required stops are the whole trip's, so that round needn't
