@@ -42,7 +42,28 @@ pub fn best_order(problem: Problem) -> List<Size>? {
     no_order_does_better(times, problem, best, order)
   }
 
-  times.order_of(problem, try best)
+  ending = try best
+  order = times.order_of(problem, ending.visited, ending.last)
+  proof subset.order_matches_subset(problem, order)
+  order
+}
+
+// For each subset, the least time out of a round that visits just those stops, or none if no such
+// round fits. It ignores which stops are required.
+internal fn least_times(problem: Problem) -> List<Time?> {
+  times = Table.of(problem)
+  List.filled_by(1 << problem.stops.size, visited => {
+    (_, finishes) = try times.quickest_ending(problem, visited)
+    finishes - problem.departure
+  })
+}
+
+// The order that takes a subset's least time. The subset has to have one.
+internal fn quickest_order(problem: Problem, visited: Subset) -> List<Size> {
+  if visited == 0 { return [] }
+  times = Table.of(problem)
+  (last, _) = times.quickest_ending(problem, visited) else panic("the subset fits")
+  times.order_of(problem, visited, last)
 }
 
 fn Table.of(problem: Problem) -> Table {
@@ -158,21 +179,31 @@ fn keep_better(edit best: Ending?, problem: Problem, ending: Ending) {
   best = ending
 }
 
-// Walks back through the table, finding at each step a stop from which the next one's time follows.
-fn Table.order_of(self, problem: Problem, ending: Ending) -> List<Size> {
-  proved require @is_for(problem), @is_traceable(problem, 1 << @stop_count)
-  proved require @allows(problem, ending)
-  claim rules.is_feasible(problem, result)
-  claim rules.reward_of(problem, result) == ending.reward
-  claim rules.finish_time(problem, result) == ending.finishes
+// The last stop with which a subset's round ends soonest, and that time, if it's in the allowance.
+fn Table.quickest_ending(self, problem: Problem, visited: Subset) -> (Member?, Int)? {
+  var best: Member? = none, soonest = problem.deadline() + 1
+  if visited == 0 { soonest = set_out(problem).finish(problem) }
+  for last in 0..@stop_count {
+    finishes = @progress(problem, visited, last)?.finish(problem) else continue
+    if finishes < soonest { (best, soonest) = (last, finishes) }
+  }
 
-  var order = List<Size>(), visited = ending.visited, last = ending.last
+  if soonest <= problem.deadline() { (best, soonest) } else { none }
+}
+
+// Walks back through the table, finding at each step a stop from which the next one's time follows.
+fn Table.order_of(self, problem: Problem, all_visited: Subset, final: Member?) -> List<Size> {
+  proved require @is_for(problem), @is_traceable(problem, 1 << @stop_count)
+  proved require @has_state(all_visited, final), @state(problem, all_visited, final) is not none
+  claim @is_way_to(problem, result, all_visited, final)
+
+  var order = List<Size>(), visited = all_visited, last = final
   while last is some(stop) {
     decreases visited
     invariant @has_state(visited, last) and @state(problem, visited, last) is not none
     invariant every start: List<Size> {
       if @is_way_to(problem, start, visited, last) {
-        @is_way_to(problem, start + order.reversed(), ending.visited, ending.last)
+        @is_way_to(problem, start + order.reversed(), all_visited, final)
       }
     }
 
@@ -193,7 +224,7 @@ fn Table.order_of(self, problem: Problem, ending: Ending) -> List<Size> {
     prove @comes_from(problem, later, stop, last)
     prove every start: List<Size> {
       if @is_way_to(problem, start, visited, last) {
-        @is_way_to(problem, start + order.reversed(), ending.visited, ending.last)
+        @is_way_to(problem, start + order.reversed(), all_visited, final)
       }
     } by {
       way_goes_on(self, problem, start, later, stop, last)
@@ -202,6 +233,5 @@ fn Table.order_of(self, problem: Problem, ending: Ending) -> List<Size> {
   }
 
   prove @is_way_to(problem, [], visited, last)
-  proof subset.order_matches_subset(problem, order.reversed())
   order.reversed()
 }

@@ -34,6 +34,25 @@ pub fn outcome(problem: TripProblem, orders: [List<Size>]) -> Outcome? {
   total
 }
 
+pub fn best_outcome(problem: TripProblem) -> Outcome? {
+  best_from(problem, List.filled(problem.days.size, List<Size>()), 0)
+}
+
+// Tries leaving out each stop from this one on, and putting it at every position on every day.
+fn best_from(problem: TripProblem, orders: [List<Size>], stop: Size) -> Outcome? {
+  if stop == problem.stops.size { return outcome(problem, orders) }
+  var outcomes: List<Outcome?> = [best_from(problem, orders, stop + 1)]
+  for day, order in orders {
+    for position in 0..=order.size {
+      var longer = copy orders
+      longer[day].insert(position, stop)
+      outcomes.push(best_from(problem, longer, stop + 1))
+    }
+  }
+
+  outcomes.filter_map(found => found).max_by(found => (found.reward, -found.time_out))
+}
+
 // Tries every position on every day.
 pub fn omission(problem: TripProblem, orders: [List<Size>], stop: Size) -> TripOmission {
   var detours = List<Int>(), insertions = List<TripInsertion>()
