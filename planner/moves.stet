@@ -9,7 +9,7 @@ import ./rules
 internal data Candidate { stop: Size, weight: F64 }
 
 // A candidate's index, its delay when it was last looked at, and its weight for each unit of that.
-data Offer { candidate: Size, delay: Int, worth: F64 }
+internal data Offer { candidate: Size, delay: Int, worth: F64 }
 
 // Inserts candidates while they fit, those with the most weight for their delay first.
 internal fn fill(problem: Problem, edit route: Route, candidates: [Candidate]) {
@@ -18,7 +18,7 @@ internal fn fill(problem: Problem, edit route: Route, candidates: [Candidate]) {
   claim route.is_feasible(problem)
   claim never panics
 
-  var offers = Offers { queue: Heap(), delays: List.filled(candidates.size, none) }
+  var offers = Offers.new(candidates.size)
   for index, candidate in candidates {
     if route.has(candidate.stop) { continue }
     slot = route.cheapest_slot(problem, candidate.stop) else continue
@@ -50,8 +50,12 @@ internal fn fill(problem: Problem, edit route: Route, candidates: [Candidate]) {
 }
 
 // `delays` has each candidate's current offer. Any other of its offers in the queue is out of date.
-type Offers { queue: Heap<Offer>, delays: List<Int?> }
+internal type Offers { queue: Heap<Offer>, delays: List<Int?> }
   claim every offer in @queue.items() { offer.candidate < @delays.size }
+
+internal fn Offers.new(candidate_count: Size) -> Offers {
+  Offers { queue: Heap(), delays: List.filled(candidate_count, none) }
+}
 
 // Between insertions, an offer is only withdrawn, or made again with a longer delay.
 spec fn Offers.room_to_rise(self) -> Int {
@@ -61,7 +65,7 @@ spec fn Offers.room_to_rise(self) -> Int {
 }
 
 // Does nothing if the candidate already has an offer that's as good.
-fn Offers.add(edit self, candidate: Size, weight: F64, delay: Int) {
+internal fn Offers.add(edit self, candidate: Size, weight: F64, delay: Int) {
   proved require candidate < @delays.size, delay < Int.max_value()
 
   if @delays[candidate] is some(known) and known <= delay { return }
@@ -69,7 +73,7 @@ fn Offers.add(edit self, candidate: Size, weight: F64, delay: Int) {
   @queue.push(Offer { candidate, delay, worth: weight / F64(max(delay, 0) + 1) }, is_better)
 }
 
-fn Offers.take_best(edit self) -> Offer? {
+internal fn Offers.take_best(edit self) -> Offer? {
   claim if result is some(offer) {
     (old @delays).get(offer.candidate) is some(some(delay))
       and delay == offer.delay

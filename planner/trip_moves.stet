@@ -1,0 +1,91 @@
+// The changes that the search makes to an itinerary. Those within one day are in moves.stet.
+
+import ./itinerary { Itinerary, SearchDay }
+import ./moves { Candidate, Offers }
+import ./route { Slot }
+
+// Delay that makes a day late counts this many more times.
+const lateness_surcharge = 2
+
+// A slot on one of the days. Its cost is its delay, with any surcharge.
+internal data Placing { day: Size, slot: Slot, cost: Int }
+
+fn Placing.of(days: [SearchDay], itinerary: Itinerary, day: Size, slot: Slot) -> Placing {
+  delay = max(slot.delay, 0)
+  late_part = min(days[day].lateness(itinerary.routes[day].finishes + delay), delay)
+  Placing { day, slot, cost: slot.delay + lateness_surcharge * late_part }
+}
+
+// Looks only at the days that are `among` these.
+internal fn cheapest_placing(
+  days: [SearchDay],
+  itinerary: Itinerary,
+  stop: Size,
+  among: [Size],
+) -> Placing? {
+  var cheapest: Placing? = none
+  for day in among {
+    slot = itinerary.routes[day].cheapest_slot(days[day].problem, stop) else continue
+    placing = Placing.of(days, itinerary, day, slot)
+    if cheapest is some(other) and other.cost <= placing.cost { continue }
+    cheapest = placing
+  }
+
+  cheapest
+}
+
+// Inserts candidates while they fit on the days `among` these, those with the most weight for their
+// cost first. The days compete for each one, so none of them gets first pick.
+internal fn fill(
+  days: [SearchDay],
+  edit itinerary: Itinerary,
+  candidates: [Candidate],
+  among: [Size],
+) {
+  var offers = Offers.new(candidates.size)
+  for index, candidate in candidates {
+    if itinerary.has(candidate.stop) { continue }
+    placing = cheapest_placing(days, itinerary, candidate.stop, among) else continue
+    offers.add(index, candidate.weight, placing.cost)
+  }
+
+  while offers.take_best() is some(offer) {
+    chosen = candidates[offer.candidate]
+    if itinerary.has(chosen.stop) { continue }
+    Placing { day, slot, cost } =
+      cheapest_placing(days, itinerary, chosen.stop, among) else continue
+    if cost > offer.delay {
+      offers.add(offer.candidate, chosen.weight, cost)
+      continue
+    }
+
+    itinerary.insert(days, chosen.stop, day, slot)
+
+    // The two new legs may pass close to other candidates.
+    for index, candidate in candidates {
+      if itinerary.has(candidate.stop) { continue }
+      for position in slot.position..=slot.position + 1 {
+        beside =
+          itinerary.routes[day].slot_at(days[day].problem, candidate.stop, position) else continue
+
+        offers.add(index, candidate.weight, Placing.of(days, itinerary, day, beside).cost)
+      }
+    }
+  }
+}
+
+// Drops the stops that do nothing for a day, and reorders the rest. Returns whether that saved
+// time.
+internal fn tighten(
+  days: [SearchDay],
+  edit itinerary: Itinerary,
+  day: Size,
+  neighbors: [List<Size>],
+) -> Bool {
+  var route = itinerary.routes[day]
+  moves.drop_useless(days[day].problem, edit route)
+  moves.untangle(days[day].problem, edit route, neighbors)
+  has_saved_time = route.finishes < itinerary.routes[day].finishes
+  itinerary.set_route(day, route)
+  has_saved_time
+}
