@@ -41,3 +41,23 @@ pub fn town(seed: Int, stop_count: Size, allowance: Time, has_hours: Bool) -> Pr
 
   Problem { stops, travel, allowance }
 }
+
+// The same town on several days, 10,000 apart. A stop with hours keeps them on two of the days.
+pub fn town_trip(
+  seed: Int,
+  stop_count: Size,
+  day_count: Size,
+  allowance: Time,
+  has_hours: Bool,
+) -> TripProblem {
+  var problem = town(seed, stop_count, allowance, has_hours), rng = random.stream(seed, 1)
+  days = List.filled_by(day_count, day => day_at(10_000 * day, allowance))
+  for edit stop in problem.stops {
+    if not has_hours { break }
+    Window { opens, closes } = stop.hours[0]
+    stop.hours = rng.sample(days, 2)
+      .map(day => Window { opens: day.departure + opens, closes: day.departure + closes })
+  }
+
+  TripProblem { stops: problem.stops, travel: problem.travel, days }
+}

@@ -11,7 +11,7 @@ import ./rules
 // These keep an attempt's work in proportion to the route, however many stops are left out of it.
 const neighbor_count = 20
 const stranger_count = 20
-const longest_dropped_run = 15
+internal const longest_dropped_run = 15
 
 // The loss that's typically accepted in the first attempt and the last, in stops' worth of reward.
 const first_tolerance = 4.0
@@ -20,13 +20,14 @@ const last_tolerance = 0.08
 // Saving the time of a typical stop counts for this much of its reward, as it may make room later.
 const worth_of_spare_time = 0.5
 
-type Search {
+// A trip's search uses one of these too, for all that doesn't depend on the day.
+internal type Search {
   problem: read Problem,
-  required: List<Size>,
+  pub readonly required: List<Size>,
   // The stops that are nearest to each stop.
-  neighbors: List<List<Size>>,
-  typical_reward: F64,
-  rng: random.Rng,
+  pub readonly neighbors: List<List<Size>>,
+  pub readonly typical_reward: F64,
+  internal rng: random.Rng,
 }
   claim not @problem.stops.is_empty()
   claim rules.are_stops(@problem, @required) and rules.has_no_repeats(@required)
@@ -85,15 +86,17 @@ fn top_up(problem: Problem, edit route: Route) {
   claim route.is_feasible(problem)
   claim never panics
 
-  candidates = problem
-    .stops_where(stop => stop.reward > 0)
-    .map(stop => Candidate { stop, weight: F64(problem.stops[stop].reward) })
-
-  moves.fill(problem, edit route, candidates)
+  moves.fill(problem, edit route, rewarding_stops(problem))
   moves.drop_useless(problem, edit route)
 }
 
-fn Search.new(problem: Problem, seed: Int) -> Search {
+internal fn rewarding_stops(problem: Problem) -> List<Candidate> {
+  problem
+    .stops_where(stop => stop.reward > 0)
+    .map(stop => Candidate { stop, weight: F64(problem.stops[stop].reward) })
+}
+
+internal fn Search.new(problem: Problem, seed: Int) -> Search {
   proved require rules.is_valid(problem), not problem.stops.is_empty()
   claim never panics
 
@@ -181,7 +184,12 @@ fn Search.disturb(edit self, route: Route, omitted: [Size]) -> (Route, Size)? {
 }
 
 // The stops to refill with. Their weights are blurred, or the same ones would always go back in.
-fn Search.candidates(edit self, focus: Size, dropped: [Size], omitted: [Size]) -> List<Candidate> {
+internal fn Search.candidates(
+  edit self,
+  focus: Size,
+  dropped: [Size],
+  omitted: [Size],
+) -> List<Candidate> {
   proved require focus < @problem.stops.size
   proved require rules.are_stops(@problem, dropped), rules.are_stops(@problem, omitted)
   claim every candidate in result { candidate.stop < @problem.stops.size }
@@ -215,9 +223,19 @@ fn Search.accepts(edit self, current: Route, next: Route, elapsed: F64) -> Bool 
   proof rewards.stay_in_range(@problem, current.order)
   proof rewards.stay_in_range(@problem, next.order)
   time_per_stop = F64(current.finishes - @problem.departure + 1) / F64(current.legs.size)
-  gain = F64(next.reward - current.reward) / @typical_reward
-    + worth_of_spare_time * F64(current.finishes - next.finishes) / time_per_stop
+  saved = F64(current.finishes - next.finishes)
+  @accepts_change(F64(next.reward - current.reward), saved, time_per_stop, elapsed)
+}
 
+// Whether to keep a change that earns and saves this much. Either may be negative.
+internal fn Search.accepts_change(
+  edit self,
+  earned: F64,
+  saved: F64,
+  time_per_stop: F64,
+  elapsed: F64,
+) -> Bool {
+  gain = earned / @typical_reward + worth_of_spare_time * saved / time_per_stop
   tolerance = first_tolerance * (last_tolerance / first_tolerance).pow(elapsed)
   @rng.float() < (gain / tolerance).exp()
 }
