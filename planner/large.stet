@@ -64,7 +64,7 @@ fn first_route(problem: Problem, exact_up_to: StopCount, attempts: Size, seed: I
   Route.of(problem, order) else panic("an order of the required stops didn't fit")
 }
 
-fn items_at<T: Copy>(items: [T], indexes: [Size]) -> List<T> {
+internal fn items_at<T: Copy>(items: [T], indexes: [Size]) -> List<T> {
   proved require every index in indexes { index < items.size }
   claim never panics
 
@@ -78,12 +78,16 @@ fn gather(problem: Problem, attempts: Size, seed: Int) -> List<Size>? {
   claim if result is some(order) { rules.is_feasible(problem, order) }
   claim never panics
 
-  stops =
-    problem.stops.map(stop => Stop { ..stop, reward: Int(stop.is_required), is_required: false })
-  relaxed = Problem { ..problem, stops, allowance: max_time }
+  relaxed = relaxed_for_gathering(problem)
   empty = Route.of(relaxed, []) else panic("one journey took more than max_time")
   best = search.improve(relaxed, empty, attempts, seed, route => is_gathered(problem, route))
   if is_gathered(problem, best) { best.order } else { none }
+}
+
+internal fn relaxed_for_gathering(problem: Problem) -> Problem {
+  stops =
+    problem.stops.map(stop => Stop { ..stop, reward: Int(stop.is_required), is_required: false })
+  Problem { ..problem, stops, allowance: max_time }
 }
 
 fn is_gathered(problem: Problem, route: Route) -> Bool {
@@ -93,7 +97,7 @@ fn is_gathered(problem: Problem, route: Route) -> Bool {
 
 // A leg that's longer than the allowance is no use, however long it is. Cutting it to just over
 // that lets `gather` hold a route with such legs while it looks for ways around them.
-fn with_short_legs(problem: Problem) -> Problem {
+internal fn with_short_legs(problem: Problem) -> Problem {
   proved require rules.is_ready(problem)
   claim rules.is_ready(result) and is_shortened(problem, result)
   claim never panics

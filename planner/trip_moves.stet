@@ -5,7 +5,7 @@ import ./moves { Candidate, Offers }
 import ./route { Slot }
 
 // Delay that makes a day late counts this many more times.
-const lateness_surcharge = 2
+const lateness_surcharge = 3
 
 // A slot on one of the days. Its cost is its delay, with any surcharge.
 internal data Placing { day: Size, slot: Slot, cost: Int }
@@ -72,6 +72,19 @@ internal fn fill(
       }
     }
   }
+}
+
+// Brings an omitted stop into a day, in exchange for a run of its visits. Returns false if it finds
+// no room.
+internal fn exchange(
+  days: [SearchDay],
+  edit itinerary: Itinerary,
+  day: Size,
+  newcomer: Size,
+) -> Bool {
+  route = moves.exchange(days[day].problem, itinerary.routes[day], newcomer) else return false
+  itinerary.set_route(day, route)
+  true
 }
 
 // Drops the stops that do nothing for a day, and reorders the rest. Returns whether that saved

@@ -14,7 +14,7 @@ const other_day_count = 2
 const close_neighbor_count = 8
 
 // Ending a day late counts this many times as much as the same time out.
-const lateness_weight = 20.0
+const lateness_weight = 5.0
 
 type TripSearch { days: [SearchDay], every_day: List<Size>, base: Search }
 
@@ -35,8 +35,12 @@ internal fn improve(
   var search = TripSearch { days, every_day, base: Search.new(days[0].problem, seed) }, best = first
   search.top_up(edit best)
 
-  // Each day that's in use gets as many attempts as a round would.
-  busy_day_count = max(best.routes.count(route => not route.order.is_empty()), 1)
+  // Each day that's in use gets as many attempts as a round would. While the required stops are
+  // being fitted in, any day may be needed.
+  in_use = search.every_day.count(
+    day => days[day].due is not none or not best.routes[day].order.is_empty()
+  )
+  busy_day_count = in_use.clamp(1, days[0].problem.stops.size)
   var current = best
   for attempt in 0..attempts {
     if is_enough(best) { break }
@@ -128,6 +132,11 @@ fn TripSearch.disturb(
   visited: [Size],
   omitted: [Size],
 ) -> Size? {
+  if @find_shortcut(itinerary) is some((day, stop)) {
+    if not itinerary.drop(@days, [stop]) { return none }
+    return if trip_moves.exchange(@days, edit itinerary, day, stop) { stop } else { none }
+  }
+
   if (visited.is_empty() or @base.rng.chance(0.3)) and @base.rng.choice(omitted) is some(newcomer) {
     return @bring_in(edit itinerary, newcomer)
   }
@@ -178,8 +187,26 @@ fn TripSearch.bring_in(edit self, edit itinerary: Itinerary, newcomer: Size) -> 
   })
 
   day = try @base.rng.choice(choices)
-  itinerary.set_route(day, try moves.exchange(@days[day].problem, itinerary.routes[day], newcomer))
-  newcomer
+  if trip_moves.exchange(@days, edit itinerary, day, newcomer) { newcomer } else { none }
+}
+
+// Now and then, looks for a stop through which one leg of a late day is quicker. Several days may
+// need one each, and exchanges at random would seldom hit on them all.
+fn TripSearch.find_shortcut(edit self, itinerary: Itinerary) -> (Size, Size)? {
+  day = try @base.rng.choice(
+    @every_day.filter(day => @days[day].lateness(itinerary.routes[day].finishes) > 0)
+  )
+  if not @base.rng.chance(0.3) { return none }
+  route = itinerary.routes[day]
+  position = @base.rng.below(route.legs.size)
+  var shortcuts = List<Size>()
+  for stop in 0..@days[day].problem.stops.size {
+    if route.has(stop) { continue }
+    slot = route.slot_at(@days[day].problem, stop, position) else continue
+    if slot.delay < 0 { shortcuts.push(stop) }
+  }
+
+  (day, try @base.rng.choice(shortcuts))
 }
 
 // `elapsed` runs from 0 to 1 over the search.
