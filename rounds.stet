@@ -1,7 +1,8 @@
 // Chooses which stops to visit, and in what order, when there is time for only some.
 //
 // Describe a `Problem`, and pass it to `plan`. The `Round` that comes back has a time for each
-// visit, and the extra time that each omitted stop would need.
+// visit, and the extra time that each omitted stop would need. For several days at once, describe a
+// `TripProblem`, and pass it to `plan_trip`.
 
 pub module
 
@@ -14,6 +15,11 @@ import ./planner/round
 import ./planner/rules
 import ./planner/subset
 import ./planner/timetable
+import ./planner/trip
+import ./planner/trip_exact
+import ./planner/trip_large
+import ./planner/trip_omission
+import ./planner/trip_problem
 
 pub const max_time = problems.max_time
 
@@ -24,6 +30,8 @@ pub type Window = problems.Window
 pub type Travel = problems.Travel
 pub type Finish = problems.Finish
 pub type Time = problems.Time
+pub type TripProblem = trip_problem.TripProblem
+pub type Day = trip_problem.Day
 
 // What comes out.
 pub type Round = round.Round
@@ -31,14 +39,20 @@ pub type Visit = timetable.Visit
 pub type Omission = omission.Omission
 pub type Insertion = omission.Insertion
 pub type Invalid = problems.Invalid
+pub type Trip = trip.Trip
+pub type DayRound = trip.DayRound
+pub type TripOmission = trip_omission.TripOmission
+pub type TripInsertion = trip_omission.TripInsertion
+pub type InvalidDays = trip_problem.InvalidDays
 
 pub type ExactLimit = Int where 0 <= it <= subset.max_stops
 
 pub data Options {
   // A problem with at most this many stops is solved exactly. Each one more doubles the time and
-  // memory.
+  // memory, and can triple the time for a trip.
   exact_up_to: ExactLimit = 16,
-  // How many changes the search tries on a larger problem.
+  // How many changes the search tries on a larger problem. A trip gets this many for each day
+  // that's in use.
   attempts: Size = 10_000,
   // The same problem and options always give the same round. Another seed may find a better one.
   seed: Int = 0,
@@ -99,4 +113,36 @@ pub fn plan(problem: Problem, options: Options = Options {}) -> Round fails Inva
   planned = round.complete(tidy, order, is_exact)
   proof hours.rules_still_hold(problem, tidy, planned)
   planned
+}
+
+// There's no trip that visits the required stops and reaches each day's finish in time. As with
+// `NoRound`, that's only certain if it's `impossible`.
+pub type NoTrip = impossible | not_found
+
+pub NoTrip is Shown {
+  fn text(self) -> Text {
+    match self {
+      :impossible => "no trip can visit the required stops and finish each day in time"
+      :not_found =>
+        "the search found no trip that visits the required stops and finishes each day in time"
+    }
+  }
+}
+
+// Finds the trip that earns the most, and then has the least time out, or for a large problem the
+// best that the search comes to.
+pub fn plan_trip(problem: TripProblem, options: Options = Options {}) -> Trip
+    fails Invalid | InvalidDays | NoTrip {
+  trip_problem.validate(problem)
+  tidy = trip_problem.tidied(problem)
+
+  is_exact = problem.stops.size <= options.exact_up_to
+  orders = if is_exact {
+    trip_exact.best_orders(tidy) else fail NoTrip.impossible
+  } else {
+    trip_large.good_orders(tidy, options.exact_up_to, options.attempts, options.seed)
+      else fail NoTrip.not_found
+  }
+
+  trip.complete(tidy, orders, is_exact)
 }

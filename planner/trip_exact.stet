@@ -18,6 +18,9 @@ data Sharing { times: List<TimeOut>, latest_shares: List<Subset> }
 // The orders that earn the most, and of those take the least time out. Returns none if no trip is
 // possible.
 pub fn best_orders(problem: TripProblem) -> List<List<Size>>? {
+  // One day has nothing to share out, and has to get the same round as from `plan`.
+  if problem.days is [day] { return [try exact.best_order(problem.on(day))] }
+
   var times: List<TimeOut> = List.filled(1 << problem.stops.size, unreached)
   times[0] = 0
 

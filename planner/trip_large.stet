@@ -16,6 +16,11 @@ pub fn good_orders(
   attempts: Size,
   seed: Int,
 ) -> List<List<Size>>? {
+  // One day has to get the same round as from `plan`.
+  if problem.days is [only] {
+    return [try large.good_order(problem.on(only), exact_up_to, attempts, seed)]
+  }
+
   orders = try first_orders(problem, exact_up_to, attempts, seed)
   days = problem.days.map(day => SearchDay { problem: hours.during_round(problem.on(day)) })
   first = Itinerary.of(days, orders) else panic("the orders of the required stops didn't fit")
