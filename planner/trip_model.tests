@@ -95,6 +95,15 @@ pub fn check(problem: TripProblem, trip: Trip) {
       == model.Outcome { reward: day.reward, finishes: day.finishes }
   }
 
+  // A stop that earns nothing is only visited if the trip would be worse off without it.
+  whole = outcome(problem, orders) else panic("it was just checked")
+  for stop in orders.flat_map(order => order.filter(index => problem.stops[index].reward <= 0)) {
+    shorter = orders.map(order => order.filter(other => other != stop))
+    if outcome(problem, shorter) is some(rest) {
+      expect (rest.reward, -rest.time_out) < (whole.reward, -whole.time_out)
+    }
+  }
+
   expect trip.omitted.map(left => left.stop)
     == List
       .filled_by(problem.stops.size, index => Size(index))

@@ -132,9 +132,13 @@ fn TripSearch.disturb(
   visited: [Size],
   omitted: [Size],
 ) -> Size? {
-  if @find_shortcut(itinerary) is some((day, stop)) {
+  if @find_shortcut(itinerary) is some((day, position, stop)) {
+    // Its cheapest slot won't do, since that may only lead to a longer wait.
     if not itinerary.drop(@days, [stop]) { return none }
-    return if trip_moves.exchange(@days, edit itinerary, day, stop) { stop } else { none }
+    route = itinerary.routes[day]
+    if position > route.order.size { return none }
+    itinerary.insert(@days, stop, day, try route.slot_at(@days[day].problem, stop, position))
+    return stop
   }
 
   if (visited.is_empty() or @base.rng.chance(0.3)) and @base.rng.choice(omitted) is some(newcomer) {
@@ -192,7 +196,7 @@ fn TripSearch.bring_in(edit self, edit itinerary: Itinerary, newcomer: Size) -> 
 
 // Now and then, looks for a stop through which one leg of a late day is quicker. Several days may
 // need one each, and exchanges at random would seldom hit on them all.
-fn TripSearch.find_shortcut(edit self, itinerary: Itinerary) -> (Size, Size)? {
+fn TripSearch.find_shortcut(edit self, itinerary: Itinerary) -> (Size, Size, Size)? {
   day = try @base.rng.choice(
     @every_day.filter(day => @days[day].lateness(itinerary.routes[day].finishes) > 0)
   )
@@ -206,7 +210,7 @@ fn TripSearch.find_shortcut(edit self, itinerary: Itinerary) -> (Size, Size)? {
     if slot.delay < 0 { shortcuts.push(stop) }
   }
 
-  (day, try @base.rng.choice(shortcuts))
+  (day, position, try @base.rng.choice(shortcuts))
 }
 
 // `elapsed` runs from 0 to 1 over the search.
