@@ -1,7 +1,7 @@
 // Times the planner on random towns of growing size.
 
 import random
-import rounds { Options, Problem, Stop, Time, Travel, Window }
+import rounds { Day, Options, Problem, Stop, Time, Travel, TripProblem, Window }
 
 // With `appointments`, every stop is required, and has a window that the stops' own order meets.
 type Kind = always_open | opening_hours | appointments
@@ -52,7 +52,80 @@ fn measure(stop_count: Size, kind: Kind, options: Options) {
   )
 }
 
+// The same town on each day. A stop with opening hours keeps them every day.
+fn trip_in(stop_count: Size, kind: Kind, day_count: Size, allowance: Time) -> TripProblem {
+  var problem = town(stop_count, kind)
+  days = List.filled_by(day_count, day => Day { departure: day * 100_000, allowance })
+  for edit stop in problem.stops {
+    if kind is :always_open { break }
+    opens = stop.hours[0].opens * allowance / problem.allowance
+    stop.hours = days.map(day => window(day.departure + opens, allowance / 4))
+  }
+
+  TripProblem { stops: problem.stops, travel: problem.travel, days }
+}
+
+// What it earns to plan each day from the stops that the last one left.
+fn day_by_day(problem: TripProblem) -> Int {
+  var stops = copy problem.stops, reward = 0
+  for day in problem.days {
+    round = rounds.plan(Problem {
+      stops: copy stops,
+      travel: problem.travel,
+      allowance: day.allowance,
+      departure: day.departure,
+    })
+
+    reward += round.reward
+    stops = round.omitted.map(omission => stops[omission.stop])
+  }
+
+  reward
+}
+
+fn measure_trip(stop_count: Size, kind: Kind, day_count: Size, allowance: Time, options: Options) {
+  problem = trip_in(stop_count, kind, day_count, allowance)
+  began = Clock.monotonic()
+  trip = rounds.plan_trip(problem, options)
+  elapsed = Clock.monotonic() - began
+  visit_count = stop_count - trip.omitted.size
+  Console.print(
+    "{stop_count} stops, {kind.name}, {day_count} days of {allowance}: {visit_count} visits earn "
+      + "{trip.reward} ({day_by_day(problem)} day by day), in {elapsed.ms()} ms"
+  )
+}
+
+fn measure_trips() {
+  sizes = [
+    (16, 7, 1500),
+    (16, 90, 1500),
+    (200, 5, 2500),
+    (1000, 5, 4000),
+    (1000, 30, 2000),
+    (5000, 5, 8000),
+  ]
+  for (stop_count, day_count, allowance) in sizes {
+    for kind in [Kind.always_open, Kind.opening_hours] {
+      measure_trip(stop_count, kind, day_count, allowance, Options {})
+    }
+  }
+
+  // Long days are the worst case for the exact solver, since any choice of stops fits into one.
+  for (stop_count, allowance) in [
+    (16, 50_000),
+    (18, 1500),
+    (18, 50_000),
+    (20, 1500),
+    (20, 50_000),
+  ] {
+    measure_trip(stop_count, :always_open, 7, allowance, Options { exact_up_to: 24 })
+  }
+}
+
+// Times rounds, or with the argument `trips`, trips.
 fn main() {
+  if Env.args() is [argument] and argument == "trips" { return measure_trips() }
+
   for stop_count in [16, 100, 1000, 5000] {
     for kind in Kind.all { measure(stop_count, kind, Options {}) }
   }

@@ -13,7 +13,9 @@ const other_day_count = 2
 // Half the time, a stop is brought into the day of one of this many nearest stops.
 const close_neighbor_count = 8
 
-// Ending a day late counts this many times as much as the same time out.
+// How time out and lateness count, compared with a round's time. At full weight, the search would
+// give up the last days of a long trip, which take a long time for each visit.
+const time_out_weight = 0.5
 const lateness_weight = 5.0
 
 type TripSearch { days: [SearchDay], every_day: List<Size>, base: Search }
@@ -218,8 +220,8 @@ fn TripSearch.accepts(edit self, current: Itinerary, next: Itinerary, elapsed: F
   before = Totals.of(@days, current)
   after = Totals.of(@days, next)
   time_per_stop = F64(before.time_out + 1) / F64(before.visit_count + @days.size)
-  saved =
-    F64(before.time_out - after.time_out) + lateness_weight * F64(before.lateness - after.lateness)
+  saved = time_out_weight * F64(before.time_out - after.time_out)
+    + lateness_weight * F64(before.lateness - after.lateness)
 
   @base.accepts_change(F64(after.reward - before.reward), saved, time_per_stop, elapsed)
 }
