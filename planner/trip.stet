@@ -1,9 +1,12 @@
 // Turns the orders that a solver proposes, one for each day, into a finished trip. Every trip is
 // made here.
 
+import ./rewards
+import ./rules
 import ./timetable { Timetable, Visit }
 import ./trip_omission { TripInsertion, TripOmission }
 import ./trip_problem { TripProblem }
+import ./trip_rules { on }
 
 pub data Trip {
   // One for each of the problem's days.
@@ -24,27 +27,89 @@ pub data DayRound {
 
 // Inserts any rewarding stop that still fits.
 pub fn complete(problem: TripProblem, proposal: [List<Size>], is_exact: Bool) -> Trip {
+  proved require trip_rules.is_ready(problem), trip_rules.is_feasible(problem, proposal)
+  claim never panics
+  claim trip_rules.all_hold(problem, result)
+  claim result.is_exact == is_exact
+  claim rules.is_as_good(
+    result.reward,
+    trip_rules.time_out(problem, result),
+    trip_rules.reward_of(problem, proposal),
+    trip_rules.least_time_out(problem, proposal),
+  )
+
   var orders = copy proposal
   loop {
+    decreases rewards.gains(problem.stops) - trip_rules.reward_of(problem, orders)
+    invariant trip_rules.is_feasible(problem, orders)
+    invariant orders == proposal
+      or trip_rules.reward_of(problem, orders) > trip_rules.reward_of(problem, proposal)
+
     days = List.filled_by(orders.size, day => round_on(problem, day, orders[day]))
     omitted = trip_omission.omissions(problem, orders, days.map(day => day.finishes))
-    (stop, insertion) = first_to_insert(problem, omitted)
-      else return Trip { days, reward: days.sum(day => day.reward), omitted, is_exact }
-
-    orders[insertion.day].insert(insertion.position, stop)
+    proof trip_rules.rewards_stay_in_range(problem, orders)
+    if first_to_insert(problem, omitted) is some((stop, insertion)) {
+      spec before = orders
+      orders[insertion.day].insert(insertion.position, stop)
+      proof trip_rules.inserting_adds_just_the_stop(
+        problem, before, insertion.day, insertion.position, stop, orders,
+      )
+      proof trip_rules.rewards_stay_in_range(problem, orders)
+    } else {
+      proof no_room_is_left(problem, orders, omitted)
+      proof trip_rules.days_add_up(problem, orders, days)
+      trip = Trip { days, reward: total_reward(problem, orders, days), omitted, is_exact }
+      prove trip_rules.orders_of(trip) == orders
+      return trip
+    }
   }
 }
 
 fn round_on(problem: TripProblem, day: Size, order: [Size]) -> DayRound {
-  timetable = Timetable.of(problem.on(problem.days[day]), order)
-    else panic("a feasible order broke the opening hours")
+  proved require day < problem.days.size, rules.is_ready(on(problem, day))
+  proved require rules.fits(on(problem, day), order), rules.has_no_repeats(order)
+  claim trip_rules.order_of(result) == order and trip_rules.keeps_day(on(problem, day), result)
+  claim rules.never_waits_needlessly(on(problem, day), trip_rules.as_round(result))
+  claim rules.finish_time(on(problem, day), order) == result.finishes
+  claim never panics
 
-  reward = order.sum(index => problem.stops[index].reward)
+  today = problem.on(day)
+  timetable = Timetable.of(today, order) else panic("a feasible order broke the opening hours")
+  prove every done in 0..=order.size {
+    Int.min_value() <= rules.reward_of(today, order[..done]) <= Int.max_value()
+  } by {
+    rewards.stay_in_range(today, order[..done])
+  }
+
+  reward = order.sum(index => today.stops[index].reward)
   DayRound { visits: timetable.visits, finishes: timetable.finishes, reward }
+}
+
+fn total_reward(problem: TripProblem, orders: [List<Size>], days: [DayRound]) -> Int {
+  proved require trip_rules.is_valid(problem), trip_rules.is_feasible(problem, orders)
+  proved require days.size == orders.size
+  proved require every day, round in days {
+    round.reward == rules.reward_of(on(problem, 0), orders[day])
+  }
+
+  claim result == trip_rules.reward_of(problem, orders)
+  claim never panics
+
+  var total = 0
+  for done, round in days {
+    invariant total == trip_rules.reward_of(problem, orders[..done])
+
+    proof trip_rules.rewards_stay_in_range(problem, orders[..done + 1])
+    total += round.reward
+  }
+
+  total
 }
 
 // A rewarding stop that fits, and where.
 fn first_to_insert(problem: TripProblem, omitted: [TripOmission]) -> (Size, TripInsertion)? {
+  proved require every omission in omitted { omission.stop < problem.stops.size }
+
   for omission in omitted {
     insertion = omission.insertion else continue
     if insertion.overrun == 0 and problem.stops[omission.stop].reward > 0 {
@@ -53,4 +118,28 @@ fn first_to_insert(problem: TripProblem, omitted: [TripOmission]) -> (Size, Trip
   }
 
   none
+}
+
+// An insertion that fits its day also counts, since the next day departs no sooner.
+proof fn no_room_is_left(problem: TripProblem, orders: [List<Size>], omitted: [TripOmission]) {
+  require trip_rules.is_valid(problem), orders.size == problem.days.size
+  require trip_rules.explains_omissions(problem, orders, omitted)
+  require every omission in omitted {
+    problem.stops[omission.stop].reward <= 0 or omission.insertion?.overrun != 0
+  }
+
+  claim trip_rules.leaves_no_room(problem, orders)
+
+  prove every omission in omitted {
+    every day, order in orders {
+      every position in 0..=order.size {
+        if rules.fits(on(problem, day), rules.inserted(order, position, omission.stop)) {
+          omission.insertion?.overrun == 0
+        }
+      }
+    }
+  } by {
+    prove day + 1 == orders.size or trip_rules.departs_in_turn(problem, day + 1)
+    prove trip_rules.ends_with(problem, day, order, position, omission.stop) is not none
+  }
 }

@@ -19,23 +19,23 @@ data Sharing { times: List<TimeOut>, latest_shares: List<Subset> }
 // possible.
 pub fn best_orders(problem: TripProblem) -> List<List<Size>>? {
   // One day has nothing to share out, and has to get the same round as from `plan`.
-  if problem.days is [day] { return [try exact.best_order(problem.on(day))] }
+  if problem.days.size == 1 { return [try exact.best_order(problem.on(0))] }
 
   var times: List<TimeOut> = List.filled(1 << problem.stops.size, unreached)
   times[0] = 0
 
   var shares = List<List<Subset>>()
-  for day in problem.days {
+  for day in 0..problem.days.size {
     sharing = with_day(times, exact.least_times(problem.on(day)))
     times = take sharing.times
     shares.push(sharing.latest_shares)
   }
 
-  var left = try best_subset(problem.on(problem.days[0]), times)
+  var left = try best_subset(problem.on(0), times)
   var orders = List.filled(problem.days.size, List<Size>())
-  for index, day in reverse problem.days {
-    share = shares[index][left]
-    orders[index] = exact.quickest_order(problem.on(day), share)
+  for day in reverse 0..problem.days.size {
+    share = shares[day][left]
+    orders[day] = exact.quickest_order(problem.on(day), share)
     left &= ~share
   }
 

@@ -17,12 +17,15 @@ pub fn good_orders(
   seed: Int,
 ) -> List<List<Size>>? {
   // One day has to get the same round as from `plan`.
-  if problem.days is [only] {
-    return [try large.good_order(problem.on(only), exact_up_to, attempts, seed)]
+  if problem.days.size == 1 {
+    return [try large.good_order(problem.on(0), exact_up_to, attempts, seed)]
   }
 
   orders = try first_orders(problem, exact_up_to, attempts, seed)
-  days = problem.days.map(day => SearchDay { problem: hours.during_round(problem.on(day)) })
+  days = List.filled_by(problem.days.size, day => SearchDay {
+    problem: hours.during_round(problem.on(day)),
+  })
+
   first = Itinerary.of(days, orders) else panic("the orders of the required stops didn't fit")
   trip_search.improve(days, first, attempts, seed, _ => false).orders()
 }
@@ -34,7 +37,7 @@ fn first_orders(
   attempts: Size,
   seed: Int,
 ) -> List<List<Size>>? {
-  required = problem.on(problem.days[0]).stops_where(stop => stop.is_required)
+  required = problem.on(0).stops_where(stop => stop.is_required)
   alone = TripProblem { ..problem, stops: items_at(problem.stops, required) }
   found = if required.size <= exact_up_to {
     trip_exact.best_orders(alone)
@@ -53,7 +56,7 @@ fn first_orders(
 // Searches with a reward for just the required stops. The allowances are lifted, so that days which
 // have them all but end late can be shortened bit by bit.
 fn gather(problem: TripProblem, attempts: Size, seed: Int) -> List<List<Size>>? {
-  days = problem.days.map(day => {
+  days = List.filled_by(problem.days.size, day => {
     today = hours.during_round(problem.on(day))
     SearchDay { problem: large.relaxed_for_gathering(today), due: today.deadline() }
   })
@@ -73,6 +76,6 @@ fn is_gathered(problem: TripProblem, itinerary: Itinerary) -> Bool {
 
 // The days share one table, so its legs are cut to suit the longest of them.
 fn with_short_legs(problem: TripProblem) -> TripProblem {
-  longest = problem.days.max_by(day => day.allowance) else panic("a trip has a day")
+  longest = problem.days.find_max_by(day => day.allowance) else panic("a trip has a day")
   TripProblem { ..problem, travel: large.with_short_legs(problem.on(longest)).travel }
 }

@@ -2,7 +2,10 @@
 // their days and in order.
 
 import ./omission { Insertion, Omission }
+import ./problem { Problem }
+import ./rules
 import ./trip_problem { TripProblem }
+import ./trip_rules { on }
 
 // A stop that isn't on any day.
 pub data TripOmission {
@@ -31,6 +34,12 @@ internal fn omissions(
   orders: [List<Size>],
   finishes: [Int],
 ) -> List<TripOmission> {
+  proved require trip_rules.is_ready(problem), orders.size == problem.days.size
+  proved require finishes.size == orders.size
+    and every day, order in orders { rules.finish_time(on(problem, day), order) == finishes[day] }
+  claim trip_rules.explains_omissions(problem, orders, result)
+  claim never panics
+
   var omitted = List<TripOmission>()
   for stop in 0..problem.stops.size {
     if orders.any(order => order.has(stop)) { continue }
@@ -38,12 +47,12 @@ internal fn omissions(
   }
 
   // The days are the outer loop, since each one's problem has a copy of every stop's hours.
-  for index, day in problem.days {
+  for day in 0..orders.size {
+    invariant trip_rules.lists_omitted_stops(problem, orders, omitted)
+    invariant every omission in omitted { omission.is_best_of(problem, orders[..day]) }
+
     today = problem.on(day)
-    omitted = omitted.map(best => {
-      offered = Omission.of(today, orders[index], finishes[index], best.stop)
-      best.with_day(problem, index, finishes[index], offered)
-    })
+    omitted = omitted.map(best => best.with_day(problem, orders, day, today, finishes[day]))
   }
 
   omitted
@@ -54,10 +63,18 @@ internal fn omissions(
 fn TripOmission.with_day(
   self,
   problem: TripProblem,
+  orders: [List<Size>],
   day: Size,
+  today: Problem,
   finishes: Int,
-  offered: Omission,
 ) -> TripOmission {
+  proved require day < orders.size, @stop < problem.stops.size, @is_best_of(problem, orders[..day])
+  proved require identical(today, on(problem, day)), rules.is_ready(today)
+  proved require rules.finish_time(today, orders[day]) == finishes
+  claim result.stop == @stop and result.is_best_of(problem, orders[..day + 1])
+  claim never panics
+
+  offered = Omission.of(today, orders[day], finishes, @stop)
   kept = TripOmission { ..self, detour: min(@detour, offered.detour) }
   Insertion { position, extra_time, overrun } = offered.insertion else return kept
   if problem.days.get(day + 1) is some(next) and finishes + extra_time > next.departure {
@@ -69,4 +86,14 @@ fn TripOmission.with_day(
   }
 
   TripOmission { ..kept, insertion: TripInsertion { day, position, extra_time, overrun } }
+}
+
+// Whether this has the least detour and the best insertion on the first days.
+spec fn TripOmission.is_best_of(self, problem: TripProblem, orders: [List<Size>]) -> Bool {
+  trip_rules.is_best_insertion(problem, orders, @stop, @insertion)
+    and if orders.size == 0 {
+      @detour == Int.max_value()
+    } else {
+      trip_rules.is_least_detour(problem, orders, @stop, @detour)
+    }
 }

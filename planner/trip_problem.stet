@@ -2,6 +2,7 @@
 
 import ./hours
 import ./problem as problems { Finish, Problem, Stop, Time, Travel, Invalid }
+import ./trip_rules
 
 // One day of a trip. Its fields mean what a `Problem`'s do.
 pub data Day { allowance: Time, departure: Time = 0, start: Size = 0, finish: Finish = :at_start }
@@ -25,6 +26,11 @@ pub InvalidDays is Shown {
 }
 
 pub fn validate(problem: TripProblem) fails Invalid | InvalidDays {
+  claim never panics
+  claim succeeds == trip_rules.is_valid(problem)
+  claim if fails InvalidDays(mistake) { trip_rules.has_mistake_in_days(problem, mistake) }
+  claim if fails Invalid(mistake) { trip_rules.has_mistake_in_stops(problem, mistake) }
+
   if problem.days.is_empty() { fail InvalidDays.no_days }
 
   place_count = problem.travel.rows.size
@@ -41,23 +47,31 @@ pub fn validate(problem: TripProblem) fails Invalid | InvalidDays {
   }
 
   // Any mistake that's left is in the stops, which are the same on every day.
-  problems.validate(problem.on(problem.days[0]))
+  problems.validate(problem.on(0))
 }
 
 // The same trip, with each stop's windows in order.
 pub fn tidied(problem: TripProblem) -> TripProblem {
-  TripProblem { ..problem, stops: hours.tidied(problem.on(problem.days[0])).stops }
+  proved require trip_rules.is_valid(problem)
+  claim trip_rules.is_ready(result) and is_equivalent(problem, result)
+  claim never panics
+
+  TripProblem { ..problem, stops: hours.tidied(problem.on(0)).stops }
+}
+
+// Whether `tidy` is the same trip, with hours that allow just the same visits.
+pub spec fn is_equivalent(problem: TripProblem, tidy: TripProblem) -> Bool {
+  identical(problem.days, tidy.days) and every day in 0..problem.days.size {
+    hours.is_equivalent(trip_rules.on(problem, day), trip_rules.on(tidy, day))
+  }
 }
 
 // The problem of one day's round. Its required stops are the whole trip's, so that round needn't
 // have them all.
-internal fn TripProblem.on(self, day: Day) -> Problem {
-  Problem {
-    stops: @stops,
-    travel: @travel,
-    allowance: day.allowance,
-    departure: day.departure,
-    start: day.start,
-    finish: day.finish,
-  }
+internal fn TripProblem.on(self, day: Size) -> Problem {
+  proved require day < @days.size
+  claim identical(result, trip_rules.on(self, day))
+
+  Day { allowance, departure, start, finish } = @days[day]
+  Problem { stops: @stops, travel: @travel, allowance, departure, start, finish }
 }

@@ -5,7 +5,7 @@ import ./trip_problem { TripProblem }
 
 fn searched(problem: TripProblem, attempts: Size) -> Outcome {
   tidy = trip_problem.tidied(problem)
-  days = tidy.days.map(day => SearchDay { problem: tidy.on(day) })
+  days = List.filled_by(tidy.days.size, day => SearchDay { problem: tidy.on(day) })
   empty = Itinerary.of(days, days.map(_ => List<Size>())) else panic("staying put fits")
   orders = improve(days, empty, attempts, 0, _ => false).orders()
   trip_model.outcome(problem, orders) else panic("the search keeps the limits")
