@@ -9,6 +9,7 @@ import ./problem { Problem, Time, max_time }
 import ./rules
 import ./subset { Member, StopCount, Subset, holds, includes, minus, plus, with_stop, without_stop }
 import ./timetable { Progress, set_out }
+import ./trip_rules { time_taken }
 
 const unreached = max_time + 1
 
@@ -51,19 +52,62 @@ pub fn best_order(problem: Problem) -> List<Size>? {
 // For each subset, the least time out of a round that visits just those stops, or none if no such
 // round fits. It ignores which stops are required.
 internal fn least_times(problem: Problem) -> List<Time?> {
+  proved require rules.is_ready(problem), problem.stops.size <= subset.max_stops
+  claim result.size == 1 << problem.stops.size
+  claim every visited, time in result { is_least_time(problem, visited, time) }
+  claim never panics
+
   times = Table.of(problem)
-  List.filled_by(1 << problem.stops.size, visited => {
-    (_, finishes) = try times.quickest_ending(problem, visited)
-    finishes - problem.departure
-  })
+  List.filled_by(1 << problem.stops.size, visited => times.least_time(problem, visited))
 }
 
-// The order that takes a subset's least time. The subset has to have one.
+// The order that takes a subset's least time. Some round has to visit just those stops.
 internal fn quickest_order(problem: Problem, visited: Subset) -> List<Size> {
-  if visited == 0 { return [] }
+  proved require rules.is_ready(problem), problem.stops.size <= subset.max_stops
+  proved require visited < 1 << problem.stops.size
+  proved require any order: List<Size> { is_round_of(problem, order, visited) }
+  claim is_round_of(problem, result, visited)
+  claim none_is_quicker(problem, visited, time_taken(problem, result))
+  claim never panics
+
+  // Most days of a long trip have no visits, and needn't have their table made again.
+  if visited == 0 {
+    proof only_one_order_is_empty(problem)
+    return []
+  }
+
   times = Table.of(problem)
-  (last, _) = times.quickest_ending(problem, visited) else panic("the subset fits")
+  (last, _) = times.quickest_ending(problem, visited) else panic("some round visits these stops")
   times.order_of(problem, visited, last)
+}
+
+// Whether an order fits, and visits each stop of the subset once.
+internal spec fn is_round_of(problem: Problem, order: [Size], visited: Int) -> Bool {
+  rules.fits(problem, order) and rules.has_no_repeats(order) and subset.subset_of(order) == visited
+}
+
+// No round of the subset takes less than this, and there's no such round if it's none.
+internal spec fn none_is_quicker(problem: Problem, visited: Int, time: Int?) -> Bool {
+  every order: List<Size> {
+    if is_round_of(problem, order, visited) {
+      time is some(least) and least <= time_taken(problem, order)
+    }
+  }
+}
+
+internal spec fn can_take(problem: Problem, visited: Int, time: Int) -> Bool {
+  opaque
+
+  any order: List<Size> {
+    is_round_of(problem, order, visited) and time_taken(problem, order) == time
+  }
+}
+
+internal spec fn is_least_time(problem: Problem, visited: Int, time: Time?) -> Bool {
+  match time {
+    some(least) => none_is_quicker(problem, visited, least) and can_take(problem, visited, least)
+    none => none_is_quicker(problem, visited, none)
+  }
 }
 
 fn Table.of(problem: Problem) -> Table {
@@ -179,13 +223,46 @@ fn keep_better(edit best: Ending?, problem: Problem, ending: Ending) {
   best = ending
 }
 
+fn Table.least_time(self, problem: Problem, visited: Subset) -> Time? {
+  proved require @is_solved(problem), @has_state(visited, none)
+  claim is_least_time(problem, visited, result)
+  claim never panics
+
+  (last, finishes) = try @quickest_ending(problem, visited)
+  proof ending_can_be_made(self, problem, visited, last, finishes)
+  finishes - problem.departure
+}
+
 // The last stop with which a subset's round ends soonest, and that time, if it's in the allowance.
 fn Table.quickest_ending(self, problem: Problem, visited: Subset) -> (Member?, Int)? {
+  proved require @is_solved(problem), @has_state(visited, none)
+  claim match result {
+    some((last, finishes)) => @has_state(visited, last)
+      and @end_from(problem, visited, last) == finishes
+      and finishes <= problem.deadline()
+      and none_is_quicker(problem, visited, finishes - problem.departure)
+    none => none_is_quicker(problem, visited, none)
+  }
+
   var best: Member? = none, soonest = problem.deadline() + 1
   if visited == 0 { soonest = set_out(problem).finish(problem) }
   for last in 0..@stop_count {
+    invariant @has_state(visited, best)
+    invariant soonest > problem.deadline() or @end_from(problem, visited, best) == soonest
+    invariant @ends_no_sooner(problem, visited, none, soonest)
+    invariant every done in 0..last { @ends_no_sooner(problem, visited, done, soonest) }
+
     finishes = @progress(problem, visited, last)?.finish(problem) else continue
     if finishes < soonest { (best, soonest) = (last, finishes) }
+  }
+
+  prove every order: List<Size> {
+    if is_round_of(problem, order, visited) {
+      soonest - problem.departure <= time_taken(problem, order)
+    }
+  } by {
+    no_order_is_sooner(self, problem, order)
+    prove @ends_no_sooner(problem, visited, last_of(order), soonest)
   }
 
   if soonest <= problem.deadline() { (best, soonest) } else { none }

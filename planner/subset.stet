@@ -28,6 +28,21 @@ internal fn without_stop(subset: Subset, stop: Member) -> Subset {
   subset & ~(1 << stop)
 }
 
+internal fn difference(subset: Subset, part: Subset) -> Subset {
+  claim result == less(subset, part) and result <= subset
+
+  subset & ~part
+}
+
+// The next higher number that has all of a part's bits. It may be too large for a subset.
+internal fn next_superset(subset: Subset, part: Subset) -> Int {
+  claim subset < result
+  claim result >= 1 << max_stops or is_within(part, result)
+  claim every between in subset + 1..result { not is_within(part, between) }
+
+  (subset + 1) | part
+}
+
 // Returns none if the subset lacks a required stop.
 internal fn reward_of(problem: Problem, subset: Subset) -> Int? {
   proved require rules.rewards_add_up(problem), problem.stops.size <= max_stops
@@ -64,6 +79,21 @@ internal spec fn minus(subset: Int, stop: Int) -> Int {
 
   if are_in_range(subset, stop) { subset & ~(1 << stop) } else { subset }
 }
+
+// This is `difference`, with a value for any numbers.
+internal spec fn less(subset: Int, part: Int) -> Int {
+  opaque
+
+  if is_subset(subset) and is_subset(part) { subset & ~part } else { subset }
+}
+
+internal spec fn is_within(part: Int, subset: Int) -> Bool {
+  opaque
+
+  is_subset(subset) and is_subset(part) and (subset & part) == part
+}
+
+spec fn is_subset(subset: Int) -> Bool { 0 <= subset < 1 << max_stops }
 
 spec fn are_in_range(subset: Int, stop: Int) -> Bool {
   0 <= subset < 1 << max_stops and 0 <= stop < max_stops
@@ -129,4 +159,58 @@ proof fn adding_earns_its_reward(problem: Problem, subset: Int, stop: Int, count
       + if stop < count { problem.stops.get(stop)?.reward else 0 } else { 0 }
 
   if count > 0 { adding_earns_its_reward(problem, subset, stop, count - 1) }
+}
+
+// A subset is the least of those that it's within.
+internal proof fn supersets_begin_with_itself(part: Int) {
+  require is_subset(part)
+  claim is_within(part, part) and every lower in 0..part { not is_within(part, lower) }
+}
+
+internal proof fn splitting_loses_no_stop(subset: Int, part: Int) {
+  require is_within(part, subset)
+  claim 0 <= part <= subset and 0 <= less(subset, part) <= subset
+  claim every stop in 0..max_stops {
+    holds(subset, stop) == (holds(part, stop) or holds(less(subset, part), stop))
+      and not (holds(part, stop) and holds(less(subset, part), stop))
+  }
+}
+
+// The subset of two orders that are joined splits into theirs.
+internal proof fn joined_orders_split(problem: Problem, first: [Size], second: [Size]) {
+  require problem.stops.size <= max_stops
+  require rules.has_no_repeats(first + second), rules.are_stops(problem, first + second)
+  claim is_within(subset_of(second), subset_of(first + second))
+  claim less(subset_of(first + second), subset_of(second)) == subset_of(first)
+
+  if second.last() is some(last) {
+    before = second[..second.size - 1]
+    prove (first + second)[..first.size + before.size] == first + before
+    prove (first + second)[first.size + before.size] == last
+    joined_orders_split(problem, first, before)
+    order_matches_subset(problem, first + before)
+    adding_to_a_part(subset_of(first + before), subset_of(before), last)
+  } else {
+    prove first + second == first
+    order_matches_subset(problem, first)
+    taking_nothing(subset_of(first))
+  }
+}
+
+proof fn taking_nothing(subset: Int) {
+  require is_subset(subset)
+  claim is_within(0, subset) and less(subset, 0) == subset
+}
+
+proof fn adding_to_a_part(subset: Int, part: Int, stop: Int) {
+  require is_within(part, subset), are_in_range(subset, stop), not holds(subset, stop)
+  claim is_within(plus(part, stop), plus(subset, stop))
+  claim less(plus(subset, stop), plus(part, stop)) == less(subset, part)
+}
+
+internal proof fn same_stops_earn_alike(problem: Problem, first: Int, second: Int, count: Int) {
+  require every stop in 0..count { holds(first, stop) == holds(second, stop) }
+  claim earnings(problem, first, count) == earnings(problem, second, count)
+
+  if count > 0 { same_stops_earn_alike(problem, first, second, count - 1) }
 }

@@ -282,3 +282,83 @@ proof fn no_order_does_better(times: Table, problem: Problem, best: Ending?, ord
   no_order_is_sooner(times, problem, order)
   subset.order_matches_subset(problem, order)
 }
+
+spec fn Table.is_solved(self, problem: Problem) -> Bool {
+  @is_for(problem)
+    and @is_traceable(problem, 1 << @stop_count)
+    and @is_settled_below(problem, 1 << @stop_count)
+}
+
+// When the round ends if it goes straight on from a state, whatever rules that breaks.
+spec fn Table.end_from(self, problem: Problem, visited: Int, last: Int?) -> Int? {
+  from = try @state(problem, visited, last)
+  from.time + rules.journey_to_finish(problem, from.place)
+}
+
+spec fn Table.ends_no_sooner(self, problem: Problem, visited: Int, last: Int?, time: Int) -> Bool {
+  if @end_from(problem, visited, last) is some(end) { end >= time }
+}
+
+proof fn ending_can_be_made(
+  times: Table,
+  problem: Problem,
+  visited: Int,
+  last: Int?,
+  finishes: Int,
+) {
+  require times.is_for(problem), times.is_traceable(problem, 1 << times.stop_count)
+  require times.has_state(visited, last), times.end_from(problem, visited, last) == finishes
+  require finishes <= problem.deadline()
+  claim finishes >= problem.departure and can_take(problem, visited, finishes - problem.departure)
+
+  state_has_a_way(times, problem, visited, last)
+  prove every order: List<Size> {
+    if times.is_way_to(problem, order, visited, last) {
+      finishes >= problem.departure and can_take(problem, visited, finishes - problem.departure)
+    }
+  } by {
+    rules.no_visit_ends_before_departure(problem, order)
+    prove is_round_of(problem, order, visited)
+      and time_taken(problem, order) == finishes - problem.departure
+  }
+}
+
+spec fn Table.has_way_to(self, problem: Problem, visited: Int, last: Int?) -> Bool {
+  any order: List<Size> { @is_way_to(problem, order, visited, last) }
+}
+
+proof fn way_exists(times: Table, problem: Problem, order: List<Size>, visited: Int, last: Int?) {
+  require times.is_way_to(problem, order, visited, last), order.size <= 1 << subset.max_stops
+  claim times.has_way_to(problem, visited, last)
+}
+
+proof fn state_has_a_way(times: Table, problem: Problem, visited: Int, last: Int?) {
+  require times.is_for(problem), times.is_traceable(problem, 1 << times.stop_count)
+  require times.has_state(visited, last), times.state(problem, visited, last) is not none
+  claim times.has_way_to(problem, visited, last)
+  decreases visited
+
+  stop = last else return way_exists(times, problem, [], visited, last)
+  source = range_list(0, times.stop_count)
+    .find_where(tried => times.comes_from(problem, visited, stop, tried))
+  prove times.has_source(problem, visited, stop)
+  prove times.comes_from(problem, visited, stop, source)
+  state_has_a_way(times, problem, minus(visited, stop), source)
+  prove every order: List<Size> {
+    if times.is_way_to(problem, order, minus(visited, stop), source) {
+      times.has_way_to(problem, visited, last)
+    }
+  } by {
+    way_goes_on(times, problem, order, visited, stop, source)
+    way_exists(times, problem, order + [stop], visited, last)
+  }
+}
+
+proof fn only_one_order_is_empty(problem: Problem) {
+  require problem.stops.size <= subset.max_stops
+  claim every order: List<Size> {
+    if is_round_of(problem, order, 0) { order.size == 0 }
+  } by {
+    subset.order_matches_subset(problem, order)
+  }
+}

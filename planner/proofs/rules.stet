@@ -55,3 +55,11 @@ pub proof fn no_more_visits_than_stops(problem: Problem, order: [Size]) {
 
   pigeonhole_in_range(order, index => index, 0, problem.stops.size)
 }
+
+pub proof fn no_visit_ends_before_departure(problem: Problem, order: [Size]) {
+  claim if after_order(problem, order) is some(last) { last.time >= problem.departure }
+
+  if order.size > 0 {
+    no_visit_ends_before_departure(problem, order[..order.size - 1])
+  }
+}

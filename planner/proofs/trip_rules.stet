@@ -73,3 +73,25 @@ pub proof fn days_add_up(problem: TripProblem, orders: [List<Size>], days: [DayR
     days_add_up(problem, orders[..days.size - 1], days[..days.size - 1])
   }
 }
+
+// Whether a trip with just this order fares as a round with it does.
+pub spec fn fares_as_a_round(problem: TripProblem, orders: [List<Size>]) -> Bool {
+  orders.size == 1
+    and is_feasible(problem, orders) == rules.is_feasible(on(problem, 0), orders[0])
+    and reward_of(problem, orders) == rules.reward_of(on(problem, 0), orders[0])
+    and least_time_out(problem, orders) == time_taken(on(problem, 0), orders[0])
+}
+
+pub proof fn one_day_is_a_round(problem: TripProblem, orders: [List<Size>]) {
+  require problem.days.size == 1, orders.size == 1
+  claim fares_as_a_round(problem, orders)
+}
+
+pub proof fn every_trip_of_one_day_is_a_round(problem: TripProblem) {
+  require problem.days.size == 1
+  claim every orders: List<List<Size>> {
+    if orders.size == 1 { fares_as_a_round(problem, orders) }
+  } by {
+    one_day_is_a_round(problem, orders)
+  }
+}
