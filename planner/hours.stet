@@ -41,6 +41,7 @@ fn with_tidy_hours(stop: Stop) -> Stop {
 pub fn during_round(problem: Problem) -> Problem {
   proved require rules.is_ready(problem)
   claim rules.is_ready(result) and is_narrowed(problem, result)
+  claim keeps_usable_windows(problem, result)
   claim never panics
 
   stops = problem.stops.map(stop => Stop {

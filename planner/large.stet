@@ -85,6 +85,16 @@ fn gather(problem: Problem, attempts: Size, seed: Int) -> List<Size>? {
 }
 
 internal fn relaxed_for_gathering(problem: Problem) -> Problem {
+  proved require rules.is_ready(problem)
+  claim rules.is_ready(result) and result.allowance == max_time and rules.fits(result, [])
+  claim result.stops.size == problem.stops.size
+    and every stop in result.stops { not stop.is_required }
+  claim every order: List<Size> {
+    rules.finish_time(result, order) == rules.finish_time(problem, order)
+  }
+
+  claim never panics
+
   stops =
     problem.stops.map(stop => Stop { ..stop, reward: Int(stop.is_required), is_required: false })
   Problem { ..problem, stops, allowance: max_time }
@@ -100,6 +110,7 @@ fn is_gathered(problem: Problem, route: Route) -> Bool {
 internal fn with_short_legs(problem: Problem) -> Problem {
   proved require rules.is_ready(problem)
   claim rules.is_ready(result) and is_shortened(problem, result)
+  claim result.travel.rows.size == problem.travel.rows.size
   claim never panics
 
   travel = Travel.measured(problem.travel.rows.size, (from, to) => {

@@ -50,7 +50,7 @@ internal fn fill(problem: Problem, edit route: Route, candidates: [Candidate]) {
 }
 
 // `delays` has each candidate's current offer. Any other of its offers in the queue is out of date.
-internal type Offers { queue: Heap<Offer>, delays: List<Int?> }
+internal type Offers { queue: Heap<Offer>, pub readonly delays: List<Int?> }
   claim every offer in @queue.items() { offer.candidate < @delays.size }
 
 internal fn Offers.new(candidate_count: Size) -> Offers {
@@ -58,7 +58,7 @@ internal fn Offers.new(candidate_count: Size) -> Offers {
 }
 
 // Between insertions, an offer is only withdrawn, or made again with a longer delay.
-spec fn Offers.room_to_rise(self) -> Int {
+internal spec fn Offers.room_to_rise(self) -> Int {
   claim result >= 0
 
   @delays.sum(offered => if offered is some(delay) { Int.max_value() - delay + 1 } else { 0 })
@@ -97,7 +97,11 @@ fn is_better(a: Offer, b: Offer) -> Bool { a.worth > b.worth }
 // Those may include required ones. Returns none if it finds no room.
 internal fn exchange(problem: Problem, route: Route, newcomer: Size) -> Route? {
   proved require route.is_for(problem), newcomer < problem.stops.size, not route.order.has(newcomer)
-  claim if result is some(changed) { changed.is_for(problem) }
+  claim if result is some(changed) {
+    changed.is_for(problem)
+      and every stop in changed.order { stop == newcomer or route.order.has(stop) }
+  }
+
   claim never panics
 
   center = handiest_position(problem, route, newcomer)
@@ -134,14 +138,14 @@ fn handiest_position(problem: Problem, route: Route, stop: Size) -> Size {
 
 // Drops each optional stop that earns nothing, unless the route is worse off without it.
 internal fn drop_useless(problem: Problem, edit route: Route) {
-  proved require route.is_feasible(problem)
-  claim route.is_feasible(problem)
+  proved require route.is_for(problem)
+  claim route.is_for(problem) and is_pared_down(problem, old route.order, route.order)
   claim never panics
 
   var position = 0
   while route.order.get(position) is some(index) {
     decreases (route.order.size, route.order.size - position)
-    invariant route.is_feasible(problem)
+    invariant route.is_for(problem) and is_pared_down(problem, old route.order, route.order)
 
     position += 1
     stop = problem.stops[index]
@@ -153,13 +157,20 @@ internal fn drop_useless(problem: Problem, edit route: Route) {
   }
 }
 
+// Whether an order has gained no stop, and lost no required one.
+internal spec fn is_pared_down(problem: Problem, before: [Size], after: [Size]) -> Bool {
+  (every stop in after { before.has(stop) }) and every stop in before {
+    after.has(stop) or problem.stops.get(stop)?.is_required == false
+  }
+}
+
 // Reverses runs of visits where that saves time, which undoes crossed legs. It only tries a run
 // that would then begin with a neighbor of the stop before it.
 internal fn untangle(problem: Problem, edit route: Route, neighbors: [List<Size>]) {
   proved require neighbors.size == problem.stops.size
   proved require every nearest in neighbors { rules.are_stops(problem, nearest) }
-  proved require route.is_feasible(problem)
-  claim route.is_feasible(problem)
+  proved require route.is_for(problem)
+  claim route.is_for(problem) and has_same_stops(old route.order, route.order)
   claim never panics
 
   var positions = positions_in(problem, route)
@@ -168,7 +179,7 @@ internal fn untangle(problem: Problem, edit route: Route, neighbors: [List<Size>
     for neighbor in neighbors[route.order[max(first - 1, 0)]] {
       invariant route.order.size == old route.order.size
         and are_positions(problem, route, positions)
-      invariant route.is_feasible(problem)
+      invariant route.is_for(problem) and has_same_stops(old route.order, route.order)
 
       last = positions[neighbor] else continue
       if last <= first or not is_quicker_reversed(problem, route, first, last) { continue }
@@ -179,6 +190,10 @@ internal fn untangle(problem: Problem, edit route: Route, neighbors: [List<Size>
       positions = positions_in(problem, route)
     }
   }
+}
+
+internal spec fn has_same_stops(before: [Size], after: [Size]) -> Bool {
+  (every stop in after { before.has(stop) }) and every stop in before { after.has(stop) }
 }
 
 spec fn are_positions(problem: Problem, route: Route, positions: [Size?]) -> Bool {

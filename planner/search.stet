@@ -22,7 +22,7 @@ const worth_of_spare_time = 0.5
 
 // A trip's search uses one of these too, for all that doesn't depend on the day.
 internal type Search {
-  problem: read Problem,
+  pub readonly problem: read Problem,
   pub readonly required: List<Size>,
   // The stops that are nearest to each stop.
   pub readonly neighbors: List<List<Size>>,
@@ -91,6 +91,9 @@ fn top_up(problem: Problem, edit route: Route) {
 }
 
 internal fn rewarding_stops(problem: Problem) -> List<Candidate> {
+  claim every candidate in result { candidate.stop < problem.stops.size }
+  claim never panics
+
   problem
     .stops_where(stop => stop.reward > 0)
     .map(stop => Candidate { stop, weight: F64(problem.stops[stop].reward) })

@@ -36,6 +36,7 @@ internal fn difference(subset: Subset, part: Subset) -> Subset {
 
 // The next higher number that has all of a part's bits. It may be too large for a subset.
 internal fn next_superset(subset: Subset, part: Subset) -> Int {
+  proved require is_within(part, subset)
   claim subset < result
   claim result >= 1 << max_stops or is_within(part, result)
   claim every between in subset + 1..result { not is_within(part, between) }

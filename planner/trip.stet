@@ -49,11 +49,7 @@ pub fn complete(problem: TripProblem, proposal: [List<Size>], is_exact: Bool) ->
     omitted = trip_omission.omissions(problem, orders, days.map(day => day.finishes))
     proof trip_rules.rewards_stay_in_range(problem, orders)
     if first_to_insert(problem, omitted) is some((stop, insertion)) {
-      spec before = orders
-      orders[insertion.day].insert(insertion.position, stop)
-      proof trip_rules.inserting_adds_just_the_stop(
-        problem, before, insertion.day, insertion.position, stop, orders,
-      )
+      insert(problem, edit orders, stop, insertion)
       proof trip_rules.rewards_stay_in_range(problem, orders)
     } else {
       proof no_room_is_left(problem, orders, omitted)
@@ -63,6 +59,26 @@ pub fn complete(problem: TripProblem, proposal: [List<Size>], is_exact: Bool) ->
       return trip
     }
   }
+}
+
+fn insert(
+  problem: TripProblem,
+  edit orders: List<List<Size>>,
+  stop: Size,
+  insertion: TripInsertion,
+) {
+  proved require trip_rules.is_feasible(problem, orders), insertion.day < orders.size
+  proved require stop < problem.stops.size, not trip_rules.is_visited(orders, stop)
+  proved require trip_rules.is_insertion(problem, orders[insertion.day], stop, insertion),
+    insertion.overrun == 0
+  claim trip_rules.is_feasible(problem, orders)
+  claim trip_rules.reward_of(problem, orders)
+    == trip_rules.reward_of(problem, old orders) + problem.stops[stop].reward
+  claim never panics
+
+  TripInsertion { day, position, .. } = insertion
+  orders[day].insert(position, stop)
+  proof trip_rules.inserting_adds_just_the_stop(problem, old orders, day, position, stop, orders)
 }
 
 fn round_on(problem: TripProblem, day: Size, order: [Size]) -> DayRound {

@@ -3,14 +3,29 @@
 import ./itinerary { Itinerary, SearchDay }
 import ./moves { Candidate, Offers }
 import ./route { Slot }
+import ./rules
 
-// Delay that makes a day late counts this many more times.
+// Delay that makes a day late counts this many more times. Any more could overflow.
 const lateness_surcharge = 3
 
 // A slot on one of the days. Its cost is its delay, with any surcharge.
 internal data Placing { day: Size, slot: Slot, cost: Int }
 
+internal spec fn Placing.has_room(
+  self,
+  days: [SearchDay],
+  itinerary: Itinerary,
+  stop: Size,
+) -> Bool {
+  @day < days.size == itinerary.routes.size
+    and itinerary.routes[@day].has_room(days[@day].problem, stop, @slot)
+}
+
 fn Placing.of(days: [SearchDay], itinerary: Itinerary, day: Size, slot: Slot) -> Placing {
+  proved require itinerary.is_for(days), day < days.size, slot.delay <= days[day].problem.deadline()
+  claim result.day == day and result.slot == slot and result.cost < Int.max_value()
+  claim never panics
+
   delay = max(slot.delay, 0)
   late_part = min(days[day].lateness(itinerary.routes[day].finishes + delay), delay)
   Placing { day, slot, cost: slot.delay + lateness_surcharge * late_part }
@@ -23,6 +38,15 @@ internal fn cheapest_placing(
   stop: Size,
   among: [Size],
 ) -> Placing? {
+  proved require itinerary.is_for(days),
+    stop < days[0].problem.stops.size,
+    every day in among { day < days.size }
+  claim if result is some(placing) {
+    placing.has_room(days, itinerary, stop) and placing.cost < Int.max_value()
+  }
+
+  claim never panics
+
   var cheapest: Placing? = none
   for day in among {
     slot = itinerary.routes[day].cheapest_slot(days[day].problem, stop) else continue
@@ -42,6 +66,11 @@ internal fn fill(
   candidates: [Candidate],
   among: [Size],
 ) {
+  proved require itinerary.is_feasible(days), every day in among { day < days.size }
+  proved require every candidate in candidates { candidate.stop < days[0].problem.stops.size }
+  claim itinerary.is_feasible(days)
+  claim never panics
+
   var offers = Offers.new(candidates.size)
   for index, candidate in candidates {
     if itinerary.has(candidate.stop) { continue }
@@ -50,6 +79,9 @@ internal fn fill(
   }
 
   while offers.take_best() is some(offer) {
+    decreases (itinerary.omitted_count(), offers.room_to_rise())
+    invariant itinerary.is_feasible(days)
+
     chosen = candidates[offer.candidate]
     if itinerary.has(chosen.stop) { continue }
     Placing { day, slot, cost } =
@@ -82,6 +114,11 @@ internal fn exchange(
   day: Size,
   newcomer: Size,
 ) -> Bool {
+  proved require itinerary.is_for(days), day < days.size
+  proved require newcomer < days[0].problem.stops.size, not itinerary.has(newcomer)
+  claim itinerary.is_for(days)
+  claim never panics
+
   route = moves.exchange(days[day].problem, itinerary.routes[day], newcomer) else return false
   itinerary.set_route(day, route)
   true
@@ -95,10 +132,27 @@ internal fn tighten(
   day: Size,
   neighbors: [List<Size>],
 ) -> Bool {
+  proved require itinerary.is_feasible(days),
+    day < days.size,
+    neighbors.size == days[0].problem.stops.size
+  proved require every nearest in neighbors { rules.are_stops(days[0].problem, nearest) }
+  claim itinerary.is_feasible(days)
+  claim never panics
+
+  finishes = itinerary.routes[day].finishes
+  drop_useless(days, edit itinerary, day)
+  var route = itinerary.routes[day]
+  moves.untangle(days[day].problem, edit route, neighbors)
+  itinerary.set_route(day, route)
+  itinerary.routes[day].finishes < finishes
+}
+
+internal fn drop_useless(days: [SearchDay], edit itinerary: Itinerary, day: Size) {
+  proved require itinerary.is_feasible(days), day < days.size
+  claim itinerary.is_feasible(days)
+  claim never panics
+
   var route = itinerary.routes[day]
   moves.drop_useless(days[day].problem, edit route)
-  moves.untangle(days[day].problem, edit route, neighbors)
-  has_saved_time = route.finishes < itinerary.routes[day].finishes
   itinerary.set_route(day, route)
-  has_saved_time
 }

@@ -1,8 +1,9 @@
 // Improves an itinerary as search.stet does a route. An attempt may drop stops from several days,
 // and refills those together, so stops move to the days that suit them.
 
-import ./itinerary { Itinerary, SearchDay }
-import ./moves
+import ./itinerary { Itinerary, SearchDay, are_one_trip }
+import ./moves { Candidate }
+import ./rules
 import ./search { Search, longest_dropped_run, rewarding_stops }
 import ./trip_moves
 
@@ -19,6 +20,11 @@ const time_out_weight = 0.5
 const lateness_weight = 5.0
 
 type TripSearch { days: [SearchDay], every_day: List<Size>, base: Search }
+  claim are_one_trip(@days) and identical(@base.problem, @days[0].problem)
+  claim every day in @every_day { day < @days.size }
+
+// A stop through which a day's leg at this position is quicker.
+data Shortcut { day: Size, position: Size, stop: Size }
 
 // What an itinerary is judged by, added up over its days.
 data Totals { reward: i128, lateness: i128, time_out: i128, visit_count: i128 }
@@ -32,21 +38,20 @@ internal fn improve(
   seed: Int,
   is_enough: fn(Itinerary) -> Bool,
 ) -> Itinerary {
+  proved require first.is_feasible(days)
+  claim result.is_feasible(days)
+
   if days[0].problem.stops.is_empty() { return first }
   every_day = List.filled_by(days.size, day => Size(day))
   var search = TripSearch { days, every_day, base: Search.new(days[0].problem, seed) }, best = first
   search.top_up(edit best)
 
-  // Each day that's in use gets as many attempts as a round would. While the required stops are
-  // being fitted in, any day may be needed.
-  in_use = search.every_day.count(
-    day => days[day].due is not none or not best.routes[day].order.is_empty()
-  )
-  busy_day_count = in_use.clamp(1, days[0].problem.stops.size)
+  // Each day that's in use gets as many attempts as a round would.
+  day_count = days_in_use(days, best)
   var current = best
   for attempt in 0..attempts {
     if is_enough(best) { break }
-    for _ in 0..busy_day_count {
+    for _ in 0..day_count {
       next = search.vary(current) else continue
       if Totals.of(days, next).beats(Totals.of(days, best)) { best = next }
       if search.accepts(current, next, F64(attempt) / F64(attempts)) { current = next }
@@ -57,9 +62,28 @@ internal fn improve(
   best
 }
 
+// While the required stops are being fitted in, any day may be needed, up to one for each stop.
+fn days_in_use(days: [SearchDay], itinerary: Itinerary) -> Int {
+  proved require itinerary.routes.size == days.size, days.size > 0
+  claim never panics
+
+  var count = 0
+  for day, route in itinerary.routes {
+    if days[day].due is not none or not route.order.is_empty() { count += 1 }
+  }
+
+  max(min(count, days[0].problem.stops.size), 1)
+}
+
 fn Totals.of(days: [SearchDay], itinerary: Itinerary) -> Totals {
+  proved require itinerary.is_for(days)
+  claim result.are_in_range(days.size)
+  claim never panics
+
   var totals = Totals { reward: 0, lateness: 0, time_out: 0, visit_count: 0 }
   for day, route in itinerary.routes {
+    invariant totals.are_in_range(day)
+
     totals.reward += route.reward
     totals.lateness += days[day].lateness(route.finishes)
     totals.time_out += route.finishes - days[day].problem.departure
@@ -69,32 +93,53 @@ fn Totals.of(days: [SearchDay], itinerary: Itinerary) -> Totals {
   totals
 }
 
+// Each day adds a 64-bit number to each total.
+spec fn Totals.are_in_range(self, day_count: Int) -> Bool {
+  most = day_count * (1 << 63)
+  -most <= @reward <= most
+    and 0 <= @lateness <= most
+    and -most <= @time_out <= most
+    and 0 <= @visit_count <= most
+}
+
 fn Totals.beats(self, other: Totals) -> Bool {
-  (@reward, -@lateness, -@time_out) > (other.reward, -other.lateness, -other.time_out)
+  (@reward, other.lateness, other.time_out) > (other.reward, @lateness, @time_out)
 }
 
 // Dropping a stop can make room for another, which can in turn make some shortcut needless.
 fn TripSearch.top_up_until_stable(self, edit itinerary: Itinerary) {
+  proved require itinerary.is_feasible(@days)
+  claim itinerary.is_feasible(@days)
+  claim never panics
+
+  var before = Totals.of(@days, itinerary)
   loop {
+    decreases (@days.size * (1 << 63) - before.reward, before.visit_count)
+    invariant itinerary.is_feasible(@days) and before.are_in_range(@days.size)
+
     // Any change earns more, or earns as much with fewer visits.
-    before = Totals.of(@days, itinerary)
     @top_up(edit itinerary)
     after = Totals.of(@days, itinerary)
     if (after.reward, -after.visit_count) <= (before.reward, -before.visit_count) { return }
+    before = after
   }
 }
 
 fn TripSearch.top_up(self, edit itinerary: Itinerary) {
+  proved require itinerary.is_feasible(@days)
+  claim itinerary.is_feasible(@days)
+  claim never panics
+
   trip_moves.fill(@days, edit itinerary, rewarding_stops(@days[0].problem), @every_day)
-  for day in 0..@days.size {
-    var route = itinerary.routes[day]
-    moves.drop_useless(@days[day].problem, edit route)
-    itinerary.set_route(day, route)
-  }
+  for day in 0..@days.size { trip_moves.drop_useless(@days, edit itinerary, day) }
 }
 
 // Makes one attempt. Returns none if it broke a limit, or lost a required stop.
 fn TripSearch.vary(edit self, current: Itinerary) -> Itinerary? {
+  proved require current.is_for(@days)
+  claim if result is some(varied) { varied.is_feasible(@days) }
+  claim never panics
+
   var visited = List<Size>(), omitted = List<Size>()
   for stop in 0..@days[0].problem.stops.size {
     if current.has(stop) { visited.push(stop) } else { omitted.push(stop) }
@@ -103,17 +148,45 @@ fn TripSearch.vary(edit self, current: Itinerary) -> Itinerary? {
   var next = current
   focus = try @disturb(edit next, visited, omitted)
   dropped = visited.filter(stop => not next.has(stop))
+  if not @restore_required(edit next) { return none }
+  candidates = @base.candidates(focus, dropped, omitted)
+  @refill(current, edit next, candidates)
+  next
+}
 
-  var missing = @base.required.filter(stop => not next.has(stop))
+// Returns false if one of them fits nowhere.
+fn TripSearch.restore_required(edit self, edit itinerary: Itinerary) -> Bool {
+  proved require itinerary.is_for(@days)
+  claim if result { itinerary.is_feasible(@days) }
+  claim never panics
+
+  var missing = @base.required.filter(stop => not itinerary.has(stop))
+  prove missing.all_distinct(stop => stop)
+  spec in_order = missing
   @base.rng.shuffle(edit missing)
-  for stop in missing {
-    placing = try trip_moves.cheapest_placing(@days, next, stop, @every_day)
-    next.insert(@days, stop, placing.day, placing.slot)
+  proof permutation_distinct(missing, in_order, stop => stop)
+  prove rules.has_no_repeats(missing)
+  for done, stop in missing {
+    invariant itinerary.is_for(@days)
+    invariant every index in missing[done..] { not itinerary.has(index) }
+    invariant every index in @base.required { itinerary.has(index) or missing[done..].has(index) }
+
+    placing = trip_moves.cheapest_placing(@days, itinerary, stop, @every_day) else return false
+    itinerary.insert(@days, stop, placing.day, placing.slot)
   }
+
+  true
+}
+
+// Fills and tightens the days on which `next` differs from `current`, and fills a few others.
+fn TripSearch.refill(edit self, current: Itinerary, edit next: Itinerary, candidates: [Candidate]) {
+  proved require current.is_for(@days), next.is_feasible(@days)
+  proved require every candidate in candidates { candidate.stop < @base.problem.stops.size }
+  claim next.is_feasible(@days)
+  claim never panics
 
   var among = @every_day.filter(day => next.routes[day].order != current.routes[day].order)
   for day in @base.rng.sample(@every_day, other_day_count) { among.push_unique(day) }
-  candidates = @base.candidates(focus, dropped, omitted)
   trip_moves.fill(@days, edit next, candidates, among)
 
   var has_saved_time = false
@@ -123,7 +196,6 @@ fn TripSearch.vary(edit self, current: Itinerary) -> Itinerary? {
   }
 
   if has_saved_time { trip_moves.fill(@days, edit next, candidates, among) }
-  next
 }
 
 // Picks a stop, and brings it in, moves it, or drops it along with some others. Returns that stop,
@@ -134,13 +206,16 @@ fn TripSearch.disturb(
   visited: [Size],
   omitted: [Size],
 ) -> Size? {
-  if @find_shortcut(itinerary) is some((day, position, stop)) {
-    // Its cheapest slot won't do, since that may only lead to a longer wait.
-    if not itinerary.drop(@days, [stop]) { return none }
-    route = itinerary.routes[day]
-    if position > route.order.size { return none }
-    itinerary.insert(@days, stop, day, try route.slot_at(@days[day].problem, stop, position))
-    return stop
+  proved require itinerary.is_for(@days), rules.are_stops(@base.problem, visited)
+  proved require every stop in omitted {
+    stop < @base.problem.stops.size and not itinerary.has(stop)
+  }
+
+  claim itinerary.is_for(@days) and if result is some(focus) { focus < @base.problem.stops.size }
+  claim never panics
+
+  if @find_shortcut(itinerary) is some(shortcut) {
+    return if shortcut.take_on(@days, edit itinerary) { shortcut.stop } else { none }
   }
 
   if (visited.is_empty() or @base.rng.chance(0.3)) and @base.rng.choice(omitted) is some(newcomer) {
@@ -173,6 +248,8 @@ fn TripSearch.disturb(
 
 // A stop's visit and those that follow it on its day, up to `count` in all.
 fn run_from(itinerary: Itinerary, stop: Size, count: Size) -> List<Size> {
+  claim never panics
+
   day = itinerary.day_with(stop) else return []
   order = itinerary.routes[day].order
   position = order.find(stop) else panic("a stop is on its day")
@@ -181,24 +258,55 @@ fn run_from(itinerary: Itinerary, stop: Size, count: Size) -> List<Size> {
 
 // Exchanges a stop into a day that could reach it while it's open, and returns that stop.
 fn TripSearch.bring_in(edit self, edit itinerary: Itinerary, newcomer: Size) -> Size? {
-  var choices = if @base.rng.chance(0.5) {
-    @base.neighbors[newcomer].first_items(close_neighbor_count)
-      .filter_map(stop => itinerary.day_with(stop))
+  proved require itinerary.is_for(@days),
+    newcomer < @base.problem.stops.size,
+    not itinerary.has(newcomer)
+  claim itinerary.is_for(@days) and (result is none or result == newcomer)
+  claim never panics
+
+  choices = if @base.rng.chance(0.5) {
+    days_with(itinerary, @base.neighbors[newcomer].first_items(close_neighbor_count))
   } else {
     copy @every_day
   }
 
-  choices.retain(day => {
-    itinerary.routes[day].legs.any(leg => leg.from.visit(@days[day].problem, newcomer) is not none)
-  })
-
-  day = try @base.rng.choice(choices)
+  day = try @base.rng.choice(days_that_reach(@days, itinerary, newcomer, choices))
   if trip_moves.exchange(@days, edit itinerary, day, newcomer) { newcomer } else { none }
+}
+
+// A day is listed once for each of the stops that it has.
+fn days_with(itinerary: Itinerary, stops: [Size]) -> List<Size> {
+  claim every day in result { day < itinerary.routes.size }
+
+  stops.filter_map(stop => itinerary.day_with(stop))
+}
+
+fn days_that_reach(
+  days: [SearchDay],
+  itinerary: Itinerary,
+  stop: Size,
+  among: [Size],
+) -> List<Size> {
+  proved require itinerary.is_for(days), stop < days[0].problem.stops.size
+  proved require every day in among { day < days.size }
+  claim every day in result { day < days.size }
+  claim never panics
+
+  among.filter(day => {
+    itinerary.routes[day].legs.any(leg => leg.from.visit(days[day].problem, stop) is not none)
+  })
 }
 
 // Now and then, looks for a stop through which one leg of a late day is quicker. Several days may
 // need one each, and exchanges at random would seldom hit on them all.
-fn TripSearch.find_shortcut(edit self, itinerary: Itinerary) -> (Size, Size, Size)? {
+fn TripSearch.find_shortcut(edit self, itinerary: Itinerary) -> Shortcut? {
+  proved require itinerary.is_for(@days)
+  claim if result is some(shortcut) {
+    shortcut.day < @days.size and shortcut.stop < @base.problem.stops.size
+  }
+
+  claim never panics
+
   day = try @base.rng.choice(
     @every_day.filter(day => @days[day].lateness(itinerary.routes[day].finishes) > 0)
   )
@@ -212,11 +320,29 @@ fn TripSearch.find_shortcut(edit self, itinerary: Itinerary) -> (Size, Size, Siz
     if slot.delay < 0 { shortcuts.push(stop) }
   }
 
-  (day, position, try @base.rng.choice(shortcuts))
+  Shortcut { day, position, stop: try @base.rng.choice(shortcuts) }
+}
+
+// Moves the stop onto the leg that it shortens. Its cheapest slot won't do, since that may only
+// lead to a longer wait. Returns false if the day that had it can't do without it.
+fn Shortcut.take_on(self, days: [SearchDay], edit itinerary: Itinerary) -> Bool {
+  proved require itinerary.is_for(days), @day < days.size, @stop < days[0].problem.stops.size
+  claim itinerary.is_for(days)
+  claim never panics
+
+  if not itinerary.drop(days, [@stop]) { return false }
+  route = itinerary.routes[@day]
+  if @position > route.order.size { return false }
+  slot = route.slot_at(days[@day].problem, @stop, @position) else return false
+  itinerary.insert(days, @stop, @day, slot)
+  true
 }
 
 // `elapsed` runs from 0 to 1 over the search.
 fn TripSearch.accepts(edit self, current: Itinerary, next: Itinerary, elapsed: F64) -> Bool {
+  proved require current.is_for(@days), next.is_for(@days)
+  claim never panics
+
   before = Totals.of(@days, current)
   after = Totals.of(@days, next)
   time_per_stop = F64(before.time_out + 1) / F64(before.visit_count + @days.size)

@@ -34,6 +34,37 @@ proof fn narrowing_never_saves_time(problem: Problem, narrowed: Problem, order: 
   }
 }
 
+pub spec fn keeps_usable_windows(problem: Problem, narrowed: Problem) -> Bool {
+  narrowed.stops.size == problem.stops.size and every index, stop in problem.stops {
+    every window in stop.hours {
+      if max(window.opens, problem.departure) + stop.visit_length
+          <= min(window.closes, problem.deadline()) {
+        narrowed.stops[index].hours.has(window)
+      }
+    }
+  }
+}
+
+pub proof fn same_orders_fit(problem: Problem, narrowed: Problem) {
+  require is_narrowed(problem, narrowed), keeps_usable_windows(problem, narrowed)
+  claim every order: List<Size> { rules.fits(narrowed, order) == rules.fits(problem, order) } by {
+    narrowing_never_saves_time(problem, narrowed, order)
+    narrowing_delays_no_visit_in_time(problem, narrowed, order)
+  }
+}
+
+proof fn narrowing_delays_no_visit_in_time(problem: Problem, narrowed: Problem, order: [Size]) {
+  require is_narrowed(problem, narrowed), keeps_usable_windows(problem, narrowed)
+  claim if rules.after_order(problem, order) is some(last) and last.time <= problem.deadline() {
+    rules.after_order(narrowed, order) == last
+  }
+
+  if order.size > 0 {
+    rules.no_visit_ends_before_departure(problem, order[..order.size - 1])
+    narrowing_delays_no_visit_in_time(problem, narrowed, order[..order.size - 1])
+  }
+}
+
 // Whether `tidy` is the same problem, with hours that allow just the same visits.
 pub spec fn is_equivalent(problem: Problem, tidy: Problem) -> Bool {
   is_narrowed(problem, tidy)
@@ -63,18 +94,23 @@ pub proof fn orders_fare_alike(problem: Problem, tidy: Problem) {
   }
 }
 
-pub proof fn rules_still_hold(problem: Problem, tidy: Problem, round: Round) {
-  require is_equivalent(problem, tidy), rules.all_hold(tidy, round)
-  claim rules.all_hold(problem, round)
-
-  orders_fare_alike(problem, tidy)
-  prove every order: List<Size> {
+pub proof fn times_are_alike(problem: Problem, tidy: Problem) {
+  require is_equivalent(problem, tidy)
+  claim every order: List<Size> {
     rules.after_order(problem, order) == rules.after_order(tidy, order)
       and rules.busy_time(problem, order) == rules.busy_time(tidy, order)
   } by {
     visits_end_alike(problem, tidy, order)
     busy_times_are_alike(problem, tidy, problem.start, order)
   }
+}
+
+pub proof fn rules_still_hold(problem: Problem, tidy: Problem, round: Round) {
+  require is_equivalent(problem, tidy), rules.all_hold(tidy, round)
+  claim rules.all_hold(problem, round)
+
+  orders_fare_alike(problem, tidy)
+  times_are_alike(problem, tidy)
 }
 
 proof fn visits_end_alike(problem: Problem, tidy: Problem, order: [Size]) {

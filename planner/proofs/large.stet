@@ -8,7 +8,7 @@ spec fn has_same_ends(a: Problem, b: Problem) -> Bool {
 }
 
 // Whether `alone` is the problem with just the stops at these indexes.
-spec fn is_cut_down(problem: Problem, alone: Problem, kept: [Size]) -> Bool {
+internal spec fn is_cut_down(problem: Problem, alone: Problem, kept: [Size]) -> Bool {
   has_same_ends(problem, alone)
     and identical(problem.travel, alone.travel)
     and problem.allowance == alone.allowance
@@ -18,7 +18,7 @@ spec fn is_cut_down(problem: Problem, alone: Problem, kept: [Size]) -> Bool {
     }
 }
 
-proof fn fewer_stops_are_valid(problem: Problem, alone: Problem, kept: [Size]) {
+internal proof fn fewer_stops_are_valid(problem: Problem, alone: Problem, kept: [Size]) {
   require rules.is_valid(problem), is_cut_down(problem, alone, kept)
   require every i in 1..kept.size { kept[i - 1] < kept[i] }
   claim rules.is_valid(alone)
@@ -48,7 +48,7 @@ proof fn fewer_stops_offer_less(
 }
 
 // Whether `order` is `picks`, with each stop given its index in the whole problem.
-spec fn is_renumbered(kept: [Size], picks: [Size], order: [Size]) -> Bool {
+internal spec fn is_renumbered(kept: [Size], picks: [Size], order: [Size]) -> Bool {
   order.size == picks.size and every position, pick in picks { kept.get(pick) == order[position] }
 }
 
@@ -67,7 +67,7 @@ proof fn picked_stops_are_feasible(
   prove every pick, index in required { order.has(index) } by { prove picks.has(pick) }
 }
 
-spec fn is_shortened(problem: Problem, shortened: Problem) -> Bool {
+internal spec fn is_shortened(problem: Problem, shortened: Problem) -> Bool {
   has_same_ends(problem, shortened)
     and problem.allowance == shortened.allowance
     and identical(problem.stops, shortened.stops)
@@ -80,8 +80,19 @@ spec fn is_shortened(problem: Problem, shortened: Problem) -> Bool {
 }
 
 // A leg that was shortened still takes longer than the allowance.
-proof fn no_shortened_leg_is_taken(problem: Problem, shortened: Problem, order: [Size]) {
-  require rules.is_valid(problem), is_shortened(problem, shortened)
+internal spec fn has_same_usable_legs(problem: Problem, shortened: Problem) -> Bool {
+  has_same_ends(problem, shortened)
+    and identical(problem.stops, shortened.stops)
+    and every from in 0..problem.travel.rows.size {
+      every to in 0..problem.travel.rows.size {
+        rules.journey(shortened, from, to) == rules.journey(problem, from, to)
+          or rules.journey(shortened, from, to) > problem.allowance
+      }
+    }
+}
+
+internal proof fn no_shortened_leg_is_taken(problem: Problem, shortened: Problem, order: [Size]) {
+  require rules.is_valid(problem), has_same_usable_legs(problem, shortened)
   claim if rules.after_order(shortened, order) is some(last) {
     last.time >= problem.departure
       and rules.is_place(problem, last.place)
