@@ -20,6 +20,7 @@ import ./planner/trip_exact
 import ./planner/trip_large
 import ./planner/trip_omission
 import ./planner/trip_problem
+import ./planner/trip_rules
 
 pub const max_time = problems.max_time
 
@@ -133,8 +134,50 @@ pub NoTrip is Shown {
 // best that the search comes to.
 pub fn plan_trip(problem: TripProblem, options: Options = Options {}) -> Trip
     fails Invalid | InvalidDays | NoTrip {
+  spec is_small = problem.stops.size <= options.exact_up_to
+
+  claim if succeeds { trip_rules.all_hold(problem, result) }
+  claim never panics
+  claim terminates
+
+  // Nobody is still out when the next day begins, and the days' rewards add up to the trip's.
+  claim if succeeds {
+    every day in 1..problem.days.size {
+      result.days[day - 1].finishes <= problem.days[day].departure
+    }
+  }
+
+  claim if succeeds { result.reward == result.days.sum(round => round.reward) }
+
+  // A problem is refused as invalid just when it is, and for a mistake that it really has.
+  claim (fails Invalid or fails InvalidDays) == not trip_rules.is_valid(problem)
+  claim if fails Invalid(mistake) { trip_rules.has_mistake_in_stops(problem, mistake) }
+  claim if fails InvalidDays(mistake) { trip_rules.has_mistake_in_days(problem, mistake) }
+
+  // The answer is certain for a small problem, and never called so for a large one.
+  claim if succeeds { result.is_exact == is_small }
+  claim if fails NoTrip.impossible { is_small }
+  claim if fails NoTrip.not_found { not is_small }
+
+  // If any trip can be made in a small problem, it gets one. No other earns more, and none that
+  // earns as much has less time out.
+  claim every other: Trip {
+    if is_small and trip_rules.is_valid(problem) and trip_rules.keeps_limits(problem, other) {
+      succeeds
+        and rules.is_as_good(
+          result.reward,
+          trip_rules.time_out(problem, result),
+          other.reward,
+          trip_rules.time_out(problem, other),
+        )
+    }
+  }
+
+  proof trip_rules.every_trip_has_feasible_orders(problem)
   trip_problem.validate(problem)
+  prove trip_rules.is_valid(problem)  // Everything below relies on this.
   tidy = trip_problem.tidied(problem)
+  proof trip_problem.orders_fare_alike(problem, tidy)
 
   is_exact = problem.stops.size <= options.exact_up_to
   orders = if is_exact {
@@ -144,5 +187,8 @@ pub fn plan_trip(problem: TripProblem, options: Options = Options {}) -> Trip
       else fail NoTrip.not_found
   }
 
-  trip.complete(tidy, orders, is_exact)
+  planned = trip.complete(tidy, orders, is_exact)
+  proof trip_problem.rules_still_hold(problem, tidy, planned)
+  proof trip_rules.days_follow_each_other(problem, planned)
+  planned
 }

@@ -1,8 +1,13 @@
 // What a caller asks of a trip: the stops, the travel times between places, and the days.
 
+part proofs/trip_problem
+
 import ./hours
 import ./problem as problems { Finish, Problem, Stop, Time, Travel, Invalid }
-import ./trip_rules
+import ./rules
+import ./trip { Trip }
+import ./trip_omission { TripOmission }
+import ./trip_rules { on }
 
 // One day of a trip. Its fields mean what a `Problem`'s do.
 pub data Day { allowance: Time, departure: Time = 0, start: Size = 0, finish: Finish = :at_start }
@@ -61,16 +66,15 @@ pub fn tidied(problem: TripProblem) -> TripProblem {
 
 // Whether `tidy` is the same trip, with hours that allow just the same visits.
 pub spec fn is_equivalent(problem: TripProblem, tidy: TripProblem) -> Bool {
-  identical(problem.days, tidy.days) and every day in 0..problem.days.size {
-    hours.is_equivalent(trip_rules.on(problem, day), trip_rules.on(tidy, day))
-  }
+  identical(problem.days, tidy.days)
+    and every day in 0..problem.days.size { hours.is_equivalent(on(problem, day), on(tidy, day)) }
 }
 
 // The problem of one day's round. Its required stops are the whole trip's, so that round needn't
 // have them all.
 internal fn TripProblem.on(self, day: Size) -> Problem {
   proved require day < @days.size
-  claim identical(result, trip_rules.on(self, day))
+  claim identical(result, on(self, day))
 
   Day { allowance, departure, start, finish } = @days[day]
   Problem { stops: @stops, travel: @travel, allowance, departure, start, finish }

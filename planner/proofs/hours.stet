@@ -94,15 +94,14 @@ pub proof fn orders_fare_alike(problem: Problem, tidy: Problem) {
   }
 }
 
-pub proof fn times_are_alike(problem: Problem, tidy: Problem) {
+pub proof fn order_is_timed_alike(problem: Problem, tidy: Problem, order: [Size]) {
   require is_equivalent(problem, tidy)
-  claim every order: List<Size> {
-    rules.after_order(problem, order) == rules.after_order(tidy, order)
-      and rules.busy_time(problem, order) == rules.busy_time(tidy, order)
-  } by {
-    visits_end_alike(problem, tidy, order)
-    busy_times_are_alike(problem, tidy, problem.start, order)
-  }
+  claim rules.after_order(problem, order) == rules.after_order(tidy, order)
+  claim rules.finish_time(problem, order) == rules.finish_time(tidy, order)
+  claim rules.busy_time(problem, order) == rules.busy_time(tidy, order)
+
+  visits_end_alike(problem, tidy, order)
+  busy_times_are_alike(problem, tidy, problem.start, order)
 }
 
 pub proof fn rules_still_hold(problem: Problem, tidy: Problem, round: Round) {
@@ -110,7 +109,12 @@ pub proof fn rules_still_hold(problem: Problem, tidy: Problem, round: Round) {
   claim rules.all_hold(problem, round)
 
   orders_fare_alike(problem, tidy)
-  times_are_alike(problem, tidy)
+  prove every order: List<Size> {
+    rules.after_order(problem, order) == rules.after_order(tidy, order)
+      and rules.busy_time(problem, order) == rules.busy_time(tidy, order)
+  } by {
+    order_is_timed_alike(problem, tidy, order)
+  }
 }
 
 proof fn visits_end_alike(problem: Problem, tidy: Problem, order: [Size]) {

@@ -95,3 +95,37 @@ pub proof fn every_trip_of_one_day_is_a_round(problem: TripProblem) {
     one_day_is_a_round(problem, orders)
   }
 }
+
+// So what's proved of all feasible orders holds for every trip that keeps the limits.
+pub proof fn every_trip_has_feasible_orders(problem: TripProblem) {
+  claim every trip: Trip {
+    if keeps_limits(problem, trip) {
+      is_feasible(problem, orders_of(trip))
+        and least_time_out(problem, orders_of(trip)) <= time_out(problem, trip)
+    }
+  } by {
+    prove every day, round in trip.days {
+      rules.finish_time(on(problem, day), orders_of(trip)[day]) is some(time)
+        and time <= round.finishes
+    } by {
+      rules.no_timetable_ends_sooner(on(problem, day), round.visits, round.finishes)
+    }
+
+    days_add_up(problem, orders_of(trip), trip.days)
+  }
+}
+
+pub proof fn days_follow_each_other(problem: TripProblem, trip: Trip) {
+  require is_valid(problem), keeps_limits(problem, trip)
+  claim every day in 1..problem.days.size {
+    trip.days[day - 1].finishes <= problem.days[day].departure
+  } by {
+    prove departs_in_turn(problem, day) and keeps_day(on(problem, day - 1), trip.days[day - 1])
+  }
+
+  claim trip.reward == trip.days.sum(round => round.reward)
+
+  prove every round in trip.days {
+    round.reward == rules.reward_of(on(problem, 0), order_of(round))
+  }
+}
