@@ -247,7 +247,6 @@ fn Table.quickest_ending(self, problem: Problem, visited: Subset) -> (Member?, I
   var best: Member? = none, soonest = problem.deadline() + 1
   if visited == 0 { soonest = set_out(problem).finish(problem) }
   for last in 0..@stop_count {
-    invariant @has_state(visited, best)
     invariant soonest > problem.deadline() or @end_from(problem, visited, best) == soonest
     invariant @ends_no_sooner(problem, visited, none, soonest)
     invariant every done in 0..last { @ends_no_sooner(problem, visited, done, soonest) }
@@ -262,7 +261,6 @@ fn Table.quickest_ending(self, problem: Problem, visited: Subset) -> (Member?, I
     }
   } by {
     no_order_is_sooner(self, problem, order)
-    prove @ends_no_sooner(problem, visited, last_of(order), soonest)
   }
 
   if soonest <= problem.deadline() { (best, soonest) } else { none }
@@ -309,6 +307,5 @@ fn Table.order_of(self, problem: Problem, all_visited: Subset, final: Member?) -
     }
   }
 
-  prove @is_way_to(problem, [], visited, last)
   order.reversed()
 }

@@ -75,8 +75,6 @@ internal fn Itinerary.of(days: [SearchDay], orders: [List<Size>]) -> Itinerary? 
       route.order == orders[done] and route.is_for(days[done].problem)
     }
 
-    invariant are_assigned(routes, day_of)
-
     routes.push(try Route.of(days[day].problem, order))
     assign(edit day_of, order, day)
   }

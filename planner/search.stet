@@ -26,7 +26,7 @@ internal type Search {
   pub readonly required: List<Size>,
   // The stops that are nearest to each stop.
   pub readonly neighbors: List<List<Size>>,
-  pub readonly typical_reward: F64,
+  typical_reward: F64,
   internal rng: random.Rng,
 }
   claim not @problem.stops.is_empty()
@@ -145,7 +145,6 @@ fn Search.vary(edit self, route: Route) -> Route? {
   spec in_order = missing
   @rng.shuffle(edit missing)
   proof permutation_distinct(missing, in_order, stop => stop)
-  prove rules.has_no_repeats(missing)
   for done, stop in missing {
     invariant next.is_for(@problem)
     invariant every index in missing[done..] { not next.order.has(index) }

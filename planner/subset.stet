@@ -162,12 +162,6 @@ proof fn adding_earns_its_reward(problem: Problem, subset: Int, stop: Int, count
   if count > 0 { adding_earns_its_reward(problem, subset, stop, count - 1) }
 }
 
-// A subset is the least of those that it's within.
-internal proof fn supersets_begin_with_itself(part: Int) {
-  require is_subset(part)
-  claim is_within(part, part) and every lower in 0..part { not is_within(part, lower) }
-}
-
 internal proof fn splitting_loses_no_stop(subset: Int, part: Int) {
   require is_within(part, subset)
   claim 0 <= part <= subset and 0 <= less(subset, part) <= subset
@@ -186,32 +180,17 @@ internal proof fn joined_orders_split(problem: Problem, first: [Size], second: [
 
   if second.last() is some(last) {
     before = second[..second.size - 1]
-    prove (first + second)[..first.size + before.size] == first + before
-    prove (first + second)[first.size + before.size] == last
     joined_orders_split(problem, first, before)
     order_matches_subset(problem, first + before)
     adding_to_a_part(subset_of(first + before), subset_of(before), last)
   } else {
     prove first + second == first
     order_matches_subset(problem, first)
-    taking_nothing(subset_of(first))
   }
-}
-
-proof fn taking_nothing(subset: Int) {
-  require is_subset(subset)
-  claim is_within(0, subset) and less(subset, 0) == subset
 }
 
 proof fn adding_to_a_part(subset: Int, part: Int, stop: Int) {
   require is_within(part, subset), are_in_range(subset, stop), not holds(subset, stop)
   claim is_within(plus(part, stop), plus(subset, stop))
   claim less(plus(subset, stop), plus(part, stop)) == less(subset, part)
-}
-
-internal proof fn same_stops_earn_alike(problem: Problem, first: Int, second: Int, count: Int) {
-  require every stop in 0..count { holds(first, stop) == holds(second, stop) }
-  claim earnings(problem, first, count) == earnings(problem, second, count)
-
-  if count > 0 { same_stops_earn_alike(problem, first, second, count - 1) }
 }

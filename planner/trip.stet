@@ -50,7 +50,6 @@ pub fn complete(problem: TripProblem, proposal: [List<Size>], is_exact: Bool) ->
     proof trip_rules.rewards_stay_in_range(problem, orders)
     if first_to_insert(problem, omitted) is some((stop, insertion)) {
       insert(problem, edit orders, stop, insertion)
-      proof trip_rules.rewards_stay_in_range(problem, orders)
     } else {
       proof no_room_is_left(problem, orders, omitted)
       proof trip_rules.days_add_up(problem, orders, days)
@@ -78,7 +77,6 @@ fn insert(
 
   TripInsertion { day, position, .. } = insertion
   orders[day].insert(position, stop)
-  proof trip_rules.inserting_adds_just_the_stop(problem, old orders, day, position, stop, orders)
 }
 
 fn round_on(problem: TripProblem, day: Size, order: [Size]) -> DayRound {
@@ -155,7 +153,6 @@ proof fn no_room_is_left(problem: TripProblem, orders: [List<Size>], omitted: [T
       }
     }
   } by {
-    prove day + 1 == orders.size or trip_rules.departs_in_turn(problem, day + 1)
     prove trip_rules.ends_with(problem, day, order, position, omission.stop) is not none
   }
 }

@@ -32,9 +32,7 @@ pub fn best_orders(problem: TripProblem) -> List<List<Size>>? {
 
   // One day has nothing to share out, and has to get the same round as from `plan`.
   if problem.days.size == 1 {
-    proof trip_rules.every_trip_of_one_day_is_a_round(problem)
     order = try exact.best_order(problem.on(0))
-    proof trip_rules.one_day_is_a_round(problem, [order])
     return [order]
   }
 
@@ -47,6 +45,8 @@ pub fn best_orders(problem: TripProblem) -> List<List<Size>>? {
     invariant shares.size == day
       and is_traceable(problem, history, shares)
       and history[day] == times
+
+    // No orders for the days so far take less than their subset's time.
     invariant is_least(problem, day, times)
 
     sharing = with_day(problem.on(day), times)
@@ -74,9 +74,6 @@ fn with_day(today: Problem, earlier: [TimeOut]) -> Sharing {
   }
 
   for share, found in exact.least_times(today) {
-    invariant follows(today, earlier, sharing.times, sharing.latest_shares)
-    invariant is_settled(today, earlier, sharing.times, share)
-
     if found is some(time) { sharing.try_share(earlier, share, time) }
   }
 
@@ -92,7 +89,6 @@ fn Sharing.try_share(edit self, earlier: [TimeOut], share: Subset, time_taken_to
   claim never panics
 
   var visited: Int = share
-  proof subset.supersets_begin_with_itself(share)
   while visited < earlier.size {
     invariant visited >= 0 and (visited >= earlier.size or is_within(share, visited))
     invariant @has_tried(old self, earlier, share, time_taken_today, visited)
@@ -116,7 +112,6 @@ fn best_subset(problem: Problem, times: [TimeOut]) -> Subset? {
 
   var best: Subset? = none, most = 0
   for visited, time in times {
-    invariant is_best_below(problem, times, best, visited)
     invariant if best is some(chosen) {
       most == subset.earnings(problem, chosen, problem.stops.size)
     }

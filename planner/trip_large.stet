@@ -28,7 +28,6 @@ pub fn good_orders(
   // One day has to get the same round as from `plan`.
   if problem.days.size == 1 {
     order = try large.good_order(problem.on(0), exact_up_to, attempts, seed)
-    proof trip_rules.one_day_is_a_round(problem, [order])
     return [order]
   }
 

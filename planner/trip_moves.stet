@@ -80,7 +80,6 @@ internal fn fill(
 
   while offers.take_best() is some(offer) {
     decreases (itinerary.omitted_count(), offers.room_to_rise())
-    invariant itinerary.is_feasible(days)
 
     chosen = candidates[offer.candidate]
     if itinerary.has(chosen.stop) { continue }

@@ -115,7 +115,6 @@ fn TripSearch.top_up_until_stable(self, edit itinerary: Itinerary) {
   var before = Totals.of(@days, itinerary)
   loop {
     decreases (@days.size * (1 << 63) - before.reward, before.visit_count)
-    invariant itinerary.is_feasible(@days) and before.are_in_range(@days.size)
 
     // Any change earns more, or earns as much with fewer visits.
     @top_up(edit itinerary)

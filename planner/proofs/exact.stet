@@ -318,8 +318,6 @@ proof fn ending_can_be_made(
     }
   } by {
     rules.no_visit_ends_before_departure(problem, order)
-    prove is_round_of(problem, order, visited)
-      and time_taken(problem, order) == finishes - problem.departure
   }
 }
 
@@ -350,7 +348,6 @@ proof fn state_has_a_way(times: Table, problem: Problem, visited: Int, last: Int
     }
   } by {
     way_goes_on(times, problem, order, visited, stop, source)
-    way_exists(times, problem, order + [stop], visited, last)
   }
 }
 
@@ -358,7 +355,5 @@ proof fn only_one_order_is_empty(problem: Problem) {
   require problem.stops.size <= subset.max_stops
   claim every order: List<Size> {
     if is_round_of(problem, order, 0) { order.size == 0 }
-  } by {
-    subset.order_matches_subset(problem, order)
   }
 }

@@ -99,12 +99,8 @@ proof fn stays_least(problem: TripProblem, day: Int, earlier: [TimeOut], times: 
       time_for(times, subset_of(joined(orders))) <= least_time_out(problem, orders)
     }
   } by {
-    prove trip_rules.fit(problem, orders[..day]) and trip_rules.has_no_repeats(orders[..day])
-    prove time_for(earlier, subset_of(joined(orders[..day])))
-      <= least_time_out(problem, orders[..day])
     trip_rules.joining_keeps_the_visits(problem, orders)
     subset.order_matches_subset(on(problem, 0), joined(orders))
-    subset.order_matches_subset(on(problem, 0), orders[day])
     subset.joined_orders_split(on(problem, 0), joined(orders[..day]), orders[day])
     prove exact.is_round_of(on(problem, day), orders[day], subset_of(orders[day]))
   }
@@ -163,7 +159,6 @@ proof fn no_trip_does_better(problem: TripProblem, times: [TimeOut], best: Subse
     trip_rules.joining_keeps_the_visits(problem, orders)
     subset.order_matches_subset(on(problem, 0), joined(orders))
     days_never_overlap(problem, orders)
-    prove is_allowed(on(problem, 0), times, subset_of(joined(orders)))
   }
 }
 
@@ -174,10 +169,7 @@ proof fn days_never_overlap(problem: TripProblem, orders: [List<Size>]) {
   claim least_time_out(problem, orders)
     <= on(problem, orders.size - 1).departure + on(problem, orders.size - 1).allowance
 
-  if orders.size > 1 {
-    prove trip_rules.departs_in_turn(problem, orders.size - 1)
-    days_never_overlap(problem, orders[..orders.size - 1])
-  }
+  if orders.size > 1 { days_never_overlap(problem, orders[..orders.size - 1]) }
 }
 
 // Whether the days from `first` on have fitting orders of all the chosen stops but those `left`.
@@ -216,11 +208,6 @@ proof fn day_takes_its_share(
 
   subset.splitting_loses_no_stop(left, share)
   subset.order_matches_subset(on(problem, day), orders[day])
-  prove every stop in orders[day] { not trip_rules.is_visited(later, stop) }
-  prove every stop in 0..problem.stops.size {
-    trip_rules.is_visited(orders, stop)
-      == (trip_rules.is_visited(later, stop) or orders[day].has(stop))
-  }
 }
 
 // The time out of the days from `first` on.
@@ -252,10 +239,4 @@ proof fn all_are_shared(problem: TripProblem, orders: [List<Size>], chosen: Int)
 
   trip_rules.joining_keeps_the_visits(problem, orders)
   subset.order_matches_subset(on(problem, 0), joined(orders))
-  subset.same_stops_earn_alike(
-    on(problem, 0),
-    chosen,
-    subset_of(joined(orders)),
-    problem.stops.size,
-  )
 }

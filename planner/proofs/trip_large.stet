@@ -27,12 +27,7 @@ proof fn fewer_stops_are_ready(problem: TripProblem, alone: TripProblem, kept: [
   claim trip_rules.is_ready(alone)
 
   prove every day in 0..problem.days.size { rules.is_ready(on(alone, day)) } by {
-    prove rules.is_ready(on(problem, day))
     large.fewer_stops_are_valid(on(problem, day), on(alone, day), kept)
-  }
-
-  prove every day in 1..problem.days.size { trip_rules.departs_in_turn(alone, day) } by {
-    prove trip_rules.departs_in_turn(problem, day)
   }
 }
 
@@ -50,19 +45,12 @@ proof fn picked_stops_are_feasible(
   claim trip_rules.is_feasible(problem, orders)
 
   prove every day, order in orders { rules.fits(on(problem, day), order) } by {
-    prove rules.fits(on(alone, day), picks[day])
     picks_end_alike(on(problem, day), on(alone, day), required, picks[day], order)
   }
 
   prove every day, order in orders {
     every pick, index in required { order.has(index) == picks[day].has(pick) }
   }
-
-  prove every pick, index in required { trip_rules.is_visited(orders, index) } by {
-    prove trip_rules.is_visited(picks, pick)
-  }
-
-  prove trip_rules.has_no_repeats(orders)
 }
 
 proof fn picks_end_alike(
@@ -98,7 +86,6 @@ proof fn no_shortened_leg_is_taken(
   claim trip_rules.is_feasible(problem, orders)
 
   prove every day, order in orders { rules.fits(on(problem, day), order) } by {
-    prove rules.fits(on(shortened, day), order)
     large.no_shortened_leg_is_taken(on(problem, day), on(shortened, day), order)
   }
 }

@@ -25,7 +25,6 @@ proof fn days_are_timed_alike(problem: TripProblem, tidy: TripProblem) {
     }
   } by {
     hours.orders_fare_alike(on(problem, day), on(tidy, day))
-    hours.order_is_timed_alike(on(problem, day), on(tidy, day), order)
   }
 }
 
@@ -39,9 +38,6 @@ pub proof fn orders_fare_alike(problem: TripProblem, tidy: TripProblem) {
     }
   } by {
     days_are_timed_alike(problem, tidy)
-    totals_are_alike(problem, tidy, orders)
-    prove hours.is_equivalent(on(problem, 0), on(tidy, 0))
-    prove trip_rules.fit(problem, orders) == trip_rules.fit(tidy, orders)
   }
 }
 
@@ -62,7 +58,6 @@ pub proof fn rules_still_hold(problem: TripProblem, tidy: TripProblem, trip: Tri
 
   claim trip_rules.all_hold(problem, trip)
 
-  days_are_timed_alike(problem, tidy)
   totals_are_alike(problem, tidy, orders)
   prove hours.is_equivalent(on(problem, 0), on(tidy, 0))
   prove every day, round in trip.days {
@@ -113,23 +108,5 @@ proof fn omission_is_alike(
         and rules.busy_time(on(problem, day), rules.inserted(order, position, stop))
           == rules.busy_time(on(tidy, day), rules.inserted(order, position, stop))
     }
-  } by {
-    hours.order_is_timed_alike(
-      on(problem, day),
-      on(tidy, day),
-      rules.inserted(order, position, stop),
-    )
-  }
-
-  prove every day, order in orders {
-    if rules.is_least_detour(on(tidy, day), order, stop, omission.detour) {
-      rules.is_least_detour(on(problem, day), order, stop, omission.detour)
-    }
-  }
-
-  prove every day, order in orders {
-    trip_rules.is_unbeaten_on(problem, day, order, stop, omission.insertion)
-  } by {
-    prove trip_rules.is_unbeaten_on(tidy, day, order, stop, omission.insertion)
   }
 }

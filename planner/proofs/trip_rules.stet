@@ -30,27 +30,6 @@ pub proof fn rewards_stay_in_range(problem: TripProblem, orders: [List<Size>]) {
   rewards.stay_in_range(on(problem, 0), joined(orders))
 }
 
-pub proof fn inserting_adds_just_the_stop(
-  problem: TripProblem,
-  orders: [List<Size>],
-  day: Int,
-  position: Int,
-  stop: Size,
-  longer: [List<Size>],
-) {
-  require is_feasible(problem, orders), stop < problem.stops.size, not is_visited(orders, stop)
-  require 0 <= day < orders.size, 0 <= position <= orders[day].size
-  require longer.size == orders.size, longer[day] == rules.inserted(orders[day], position, stop)
-  require every other in 0..orders.size { other == day or longer[other] == orders[other] }
-  require rules.fits(on(problem, day), longer[day])
-  claim is_feasible(problem, longer)
-  claim reward_of(problem, longer) == reward_of(problem, orders) + problem.stops[stop].reward
-
-  rules.inserting_adds_just_the_stop(orders[day], position, stop)
-  prove every other in longer[day] { other == stop or orders[day].has(other) }
-  prove identical(longer, orders.with_item_at(day, longer[day]))
-}
-
 // Days that end no sooner than their orders allow take at least those orders' time out, and just
 // that if none of them ends later.
 pub proof fn days_add_up(problem: TripProblem, orders: [List<Size>], days: [DayRound]) {
@@ -74,28 +53,6 @@ pub proof fn days_add_up(problem: TripProblem, orders: [List<Size>], days: [DayR
   }
 }
 
-// Whether a trip with just this order fares as a round with it does.
-pub spec fn fares_as_a_round(problem: TripProblem, orders: [List<Size>]) -> Bool {
-  orders.size == 1
-    and is_feasible(problem, orders) == rules.is_feasible(on(problem, 0), orders[0])
-    and reward_of(problem, orders) == rules.reward_of(on(problem, 0), orders[0])
-    and least_time_out(problem, orders) == time_taken(on(problem, 0), orders[0])
-}
-
-pub proof fn one_day_is_a_round(problem: TripProblem, orders: [List<Size>]) {
-  require problem.days.size == 1, orders.size == 1
-  claim fares_as_a_round(problem, orders)
-}
-
-pub proof fn every_trip_of_one_day_is_a_round(problem: TripProblem) {
-  require problem.days.size == 1
-  claim every orders: List<List<Size>> {
-    if orders.size == 1 { fares_as_a_round(problem, orders) }
-  } by {
-    one_day_is_a_round(problem, orders)
-  }
-}
-
 // So what's proved of all feasible orders holds for every trip that keeps the limits.
 pub proof fn every_trip_has_feasible_orders(problem: TripProblem) {
   claim every trip: Trip {
@@ -110,8 +67,6 @@ pub proof fn every_trip_has_feasible_orders(problem: TripProblem) {
     } by {
       rules.no_timetable_ends_sooner(on(problem, day), round.visits, round.finishes)
     }
-
-    days_add_up(problem, orders_of(trip), trip.days)
   }
 }
 
@@ -119,13 +74,7 @@ pub proof fn days_follow_each_other(problem: TripProblem, trip: Trip) {
   require is_valid(problem), keeps_limits(problem, trip)
   claim every day in 1..problem.days.size {
     trip.days[day - 1].finishes <= problem.days[day].departure
-  } by {
-    prove departs_in_turn(problem, day) and keeps_day(on(problem, day - 1), trip.days[day - 1])
   }
 
   claim trip.reward == trip.days.sum(round => round.reward)
-
-  prove every round in trip.days {
-    round.reward == rules.reward_of(on(problem, 0), order_of(round))
-  }
 }
