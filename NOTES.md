@@ -43,6 +43,7 @@ These hold for a trip:
 - Unused allowance doesn't carry over, and each day leaves from its own start, wherever the previous one ended.
 - If any day can't reach its finish in time, there's no trip.
 - Of trips that earn the same, the one with the least time out is preferred: the sum of each day's finishing time minus its departure.
-- A window that no day could use never changes the visits.
+- A window that no day could use never changes the visits. That's one with no room for a visit between any day's departure and the end of its allowance.
+- In a small case, of days that suit the stops equally well, the later ones are left free.
 - An omitted stop's best insertion has the least overrun, then the least extra time, then the earliest day. One that would end its day after the next day's departure doesn't count.
 - A trip of one day gives the same round as planning that day alone.

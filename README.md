@@ -1,6 +1,6 @@
 # Most Rewarding Round
 
-`rounds` is a Stet package that chooses which stops to visit, and in what order, when there is time for only some. You give it stops with rewards, visit lengths and opening hours, the travel times between them, and an allowance. It returns a timed round, and the extra time that each omitted stop would need.
+`rounds` is a Stet package that chooses which stops to visit, and in what order, when there is time for only some. You give it stops with rewards, visit lengths and opening hours, the travel times between them, and an allowance. It returns a timed round, and the extra time that each omitted stop would need. It can also plan a [trip of several days](#planning-a-trip) in one call.
 
 ## Using it
 
@@ -78,8 +78,81 @@ These times are from bench/main.stet, on one core. A round with more visits take
 
 A round over many days of opening hours is slower: 600 visits in 90 days, chosen from 1,000 stops, took about a minute. If a large problem has at most `exact_up_to` required stops, those are first ordered exactly, with the time and memory that this takes.
 
+## Planning a trip
+`plan_trip` shares the stops among several days. It takes the same stops, travel times and options, and a list of days, which are numbered from 0. The days and the opening hours are all on one clock. In this weekend, which is demo/weekend/main.stet, times are minutes since Friday's midnight.
+
+```stet
+import local/rounds { Day, Stop, Travel, TripProblem, Window }
+
+fn main() {
+  saturday_only: List<Window> = [Window { opens: 540, closes: 720 }]
+  stops: List<Stop> = [
+    Stop { name: "Museum", place: 1, reward: 9, visit_length: 90, is_required: true },
+    Stop { name: "Market", place: 2, reward: 4, visit_length: 60, hours: saturday_only },
+    Stop { name: "Castle", place: 3, reward: 7, visit_length: 75 },
+  ]
+
+  // Both days leave the hotel, which is place 0, at nine. Sunday ends at the station, by the
+  // market.
+  travel = Travel.of([[0, 10, 15, 30], [10, 0, 10, 25], [15, 10, 0, 20], [30, 25, 20, 0]])
+  days: List<Day> = [
+    Day { departure: 540, allowance: 120 },
+    Day { departure: 1440 + 540, allowance: 120, finish: :at_place(2) },
+  ]
+
+  trip = rounds.plan_trip(TripProblem { stops, travel, days })
+  for day, round in trip.days {
+    for visit in round.visits {
+      Console.print("Day {day}: {stops[visit.stop].name} at {visit.begins}")
+    }
+  }
+
+  for omission in trip.omitted {
+    insertion = omission.insertion else continue
+    name = stops[omission.stop].name
+    Console.print("{name} would overrun day {insertion.day} by {insertion.overrun}")
+  }
+}
+```
+```text
+Day 0: Market at 555
+Day 1: Museum at 1990
+Castle would overrun day 0 by 80
+```
+
+| Type | What it holds |
+|-|-|
+| `TripProblem` | `stops`, `travel` and `days`. |
+| `Day` | Its `allowance`, and optionally its `departure`, `start` and `finish`, as in a `Problem`. |
+| `Trip` | A `DayRound` for each of its `days`, its total `reward`, the `omitted` stops, and whether it `is_exact`. |
+| `DayRound` | That day's `visits`, the time at which it `finishes`, and its `reward`. |
+| `TripOmission` | The `stop`, its least `detour` on any day, and its best `insertion`: the one with the least overrun, then the least extra time, then the earliest day. That's none if each would break opening hours, or end its day after the next day's departure. |
+| `TripInsertion` | The `day`, and the `position`, `extra_time` and `overrun` on that day. The other visits keep their days and order. |
+
+Each day is timed as a round is. It leaves from its own start, travels to its finish even with no visits, and can't use what another day leaves of its allowance. A required stop may go on any day that its hours allow. The best trip earns the most, and then has the least *time out*, which is the sum of each day's finishing time minus its departure. A trip of one day gets the same round as from `plan`.
+
+`plan_trip` fails with `InvalidDays` if there are no days, or naming a day whose start or finish is unknown or that departs before the previous day's departure plus allowance. A mistake in the stops is `Invalid`, as for a round. `NoTrip.impossible` is certain, and `NoTrip.not_found` isn't.
+
+### How long a trip takes
+A trip with at most `exact_up_to` stops is solved exactly, however many days it has. A larger one is searched with all the days together, and gets `attempts` changes for each day that it uses. These times are from `bench/main.stet trips`, on one core, which ran the rounds above in about two thirds of their times.
+
+| Stops | Days | Solved | Time |
+|-:|-:|-|-|
+| 16 | 7 | exactly | 0.3 to 0.6 s |
+| 16 | 90 | exactly | 3 to 5 s |
+| 18 | 7 | exactly, if you ask | 2 to 4 s |
+| 20 | 7 | exactly, if you ask | 10 to 45 s |
+| 200 | 5 | by search | 1 to 2 s |
+| 1,000 | 5 | by search | 4 to 8 s |
+| 1,000 | 30 | by search | 15 to 25 s |
+| 5,000 | 5 | by search | 1 to 2.5 minutes |
+
+**Raising `exact_up_to` costs more than for a round.** Each stop more doubles the memory, and can triple the time or worse, most of all if a day has room for most of the stops. Each day adds as much time again, and some memory: 0.5 MB for 16 stops, so 1,000 days took a minute and 0.5 GB, and 130 MB for 24. Two short days with 24 stops took 75 s and 3.6 GB, and a week of long ones could take hours. The same goes for the required stops of a large trip, if there are at most `exact_up_to` of them.
+
+On random towns of 100 to 200 stops, the search earned about 5% more than planning each day from what the last one left, and 2 to 3% more with narrow opening hours. It isn't sure to earn more: a few towns got up to 2% less, and with 30 days or 5,000 stops the two were about level. Where required stops filled all of four or five days, it said `not_found` for 13 of 200 trips that could be made.
+
 ## What's proved and tested
-The claims are on `plan` in rounds.stet, and planner/rules.stet defines their terms. None of them rests on a check at run time.
+The claims are on `plan` and `plan_trip` in rounds.stet, and planner/rules.stet and planner/trip_rules.stet define their terms. None of them rests on a check at run time.
 
 **Proved** of every round that `plan` returns, of any size:
 - It fits the allowance, has every required stop, and visits no stop twice. Its reward is the sum of the visited stops' rewards.
@@ -93,15 +166,28 @@ The claims are on `plan` in rounds.stet, and planner/rules.stet defines their te
 - It gets a round if there is one, so `impossible` is true.
 - No other round earns more, and none that earns as much ends sooner.
 
-**Proved** of every call:
+**Proved** of every call of `plan` or `Travel.of`:
 - `plan` ends, and never panics, even with the largest numbers. That doesn't say how long it takes, and it can still run out of memory.
 - A round `is_exact` just when the problem has at most `exact_up_to` stops. Only such a problem gets `impossible`, and only a larger one gets `not_found`.
 - `plan` and `Travel.of` fail with `Invalid` just when the input has a mistake, and they name one that it really has. `Travel.of` keeps each time as you gave it.
 
+**Proved** of every trip that `plan_trip` returns, of any size:
+- No stop is visited twice, on one day or on two, and every required stop is on some day. Each day's reward is the sum of its stops' rewards, and the trip's is the sum of the days'.
+- Each day's timetable can be followed, never waits needlessly, and ends within that day's allowance, so no later than the next day departs.
+- No omitted stop with a positive reward could be inserted at any position of any day without breaking the opening hours or that day's allowance.
+- Each stop that isn't visited is listed once, in the stops' order, with its least detour over all days and positions. Its insertion counts, has the right figures and ranks first, and it has none only if none counts.
+
+**Proved** of every call of `plan_trip`:
+- A valid problem with at most `exact_up_to` stops gets a trip if there is one. No other trip earns more, and none that earns as much has less time out.
+- A trip `is_exact` just when the problem is that small. Only such a problem gets `impossible`, and only a larger one gets `not_found`.
+- It fails with `Invalid` or `InvalidDays` just when the input has a mistake, and names one that it really has.
+- It ends, and never panics, though it can take long or run out of memory.
+
 The proofs take Stet's own libraries, such as `random`, to work as they say.
 
 **Only tested,** mostly against the exact solver or a slow model:
-- That the search finds a round when there is one, and a good one. The claims would allow `not_found` for every large problem.
+- That the search finds a round or a trip when there is one, and a good one. The claims would allow `not_found` for every large problem.
 - That an optional stop which earns nothing is only visited as a shortcut.
-- That a window which no visit could use within the allowance never changes which round you get.
+- That a window which no visit could use within the allowance never changes which round you get, or a trip's visits.
+- That a trip of one day gets the same round as from `plan`.
 - That `Travel.measured` keeps the times that your own function gives.
