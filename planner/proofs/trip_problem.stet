@@ -42,13 +42,22 @@ pub proof fn orders_fare_alike(problem: TripProblem, tidy: TripProblem) {
 }
 
 proof fn totals_are_alike(problem: TripProblem, tidy: TripProblem, orders: List<List<Size>>) {
-  require are_timed_alike(problem, tidy),
-    identical(problem.days, tidy.days),
-    orders.size <= problem.days.size
+  require is_equivalent(problem, tidy), orders.size <= problem.days.size
   claim trip_rules.reward_of(problem, orders) == trip_rules.reward_of(tidy, orders)
   claim trip_rules.least_time_out(problem, orders) == trip_rules.least_time_out(tidy, orders)
 
-  if orders.size > 0 { totals_are_alike(problem, tidy, orders[..orders.size - 1]) }
+  if orders.last() is some(last) {
+    totals_are_alike(problem, tidy, orders[..orders.size - 1])
+
+    // Without these, the prover takes a long time.
+    hours.order_is_timed_alike(on(problem, orders.size - 1), on(tidy, orders.size - 1), last)
+    rewards_are_alike(on(problem, 0), on(tidy, 0), last)
+  }
+}
+
+proof fn rewards_are_alike(problem: Problem, tidy: Problem, order: [Size]) {
+  require hours.is_narrowed(problem, tidy)
+  claim rules.reward_of(problem, order) == rules.reward_of(tidy, order)
 }
 
 pub proof fn rules_still_hold(problem: TripProblem, tidy: TripProblem, trip: Trip) {
