@@ -1,7 +1,9 @@
 # Notes
 
 ## Open questions about the spec
-None.
+**How late should I leave when a stop would have closed?** The ticket "Let me leave late instead of waiting" says to set out later by all of the round's waiting. But a stop that comes before the wait may have closed by then, or only open again too late to finish at the same time, which would break rule 2 or 15. Say A is 10 away and open 0 to 30, B is 20 further and opens at 100, and each visit takes 10. The round waits 60, but setting out at 60 misses A.
+
+Only in such a round, the rules win: it sets out as late as it can and still finish at the same time, here at 10, and the rest of the waiting stays. Is that what you want, or should it set out at its departure?
 
 ## Rules that must always hold
 Of a round:
@@ -23,9 +25,17 @@ Of a trip of several days:
 13. In a small case, however many days it has, no other trip earns more, or as much with less time out, and I'm only told that there's no trip if that's true.
 14. My trip is only refused as invalid for a mistake that it has.
 
+Of leaving late, in a round or a trip:
+
+15. Leaving late never changes which stops I visit, on which day, in what order, or when I finish.
+16. I never set out before my departure.
+
 ## Other rules
 These hold for a round, and for each day of a trip:
-- It leaves at the given time, even if leaving later would save waiting.
+- It says when it sets out. That's its departure, unless I ask to leave late.
+- If I do, it sets out later by all the time that it would have spent waiting, or by as much of that as opening hours allow without finishing later. Each visit is then as early as it can be, which may be in a later window than before.
+- The allowance, time out and the omitted stops' figures count from the departure, however late it sets out. So to fit in an omitted stop, I may have to leave at the departure.
+- Leaving late changes no reward, refusal or failure, or whether the answer is exact.
 - A visit has to end by closing time. For a last admission, add the visit's length to the closing time.
 - A travel cost is a time, and shares one allowance with the visits.
 - The search needn't find its way through two optional stops in a row, since a travel time is meant to be that of the quickest way.
