@@ -10,6 +10,7 @@ fn order_of(planned: Round) -> List<Size> { planned.visits.map(visit => visit.st
 // Compares a round with what the model says of its order, and of every insertion into it.
 fn check(problem: Problem, planned: Round) {
   order = order_of(planned)
+  expect planned.sets_out == problem.departure
   expect model.outcome(problem, order)
     == model.Outcome { reward: planned.reward, finishes: planned.finishes }
   expect (order + planned.omitted.map(left => left.stop)).sorted()

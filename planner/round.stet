@@ -7,6 +7,8 @@ import ./rules
 import ./timetable { Timetable, Visit }
 
 pub data Round {
+  // The time on the clock at which the traveler leaves the start.
+  sets_out: Time,
   visits: List<Visit>,
   // The time on the clock at the end of the round.
   finishes: Int,
@@ -49,7 +51,14 @@ pub fn complete(problem: Problem, proposal: [Size], is_exact: Bool) -> Round {
 
       reward = order.sum(index => problem.stops[index].reward)
       prove rules.leaves_no_room(problem, order)
-      return Round { visits: timetable.visits, finishes, reward, omitted, is_exact }
+      return Round {
+        sets_out: timetable.sets_out,
+        visits: timetable.visits,
+        finishes,
+        reward,
+        omitted,
+        is_exact,
+      }
     }
   }
 }

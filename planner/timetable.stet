@@ -6,7 +6,7 @@ import ./rules
 // Any time between `arrives` and `begins` is spent waiting for the stop to open.
 pub data Visit { stop: Size, place: Size, arrives: Time, begins: Time, leaves: Time }
 
-internal data Timetable { visits: List<Visit>, finishes: Int }
+internal data Timetable { sets_out: Time, visits: List<Visit>, finishes: Int }
 
 // How far a round has got: where the traveler is, and when they're free to move on.
 pub data Progress { place: Size, time: Time }
@@ -69,5 +69,5 @@ internal fn Timetable.of(problem: Problem, order: [Size]) -> Timetable? {
     progress = next
   }
 
-  Timetable { visits, finishes: progress.finish(problem) }
+  Timetable { sets_out: problem.departure, visits, finishes: progress.finish(problem) }
 }

@@ -3,6 +3,7 @@ import ./samples { open_between, shop, street }
 test "an early arrival waits for the stop to open" {
   problem = Problem { ..street([shop(1), open_between(shop(3), 150, 200)], 999), departure: 100 }
   expect Timetable.of(problem, [1, 0]) == Timetable {
+    sets_out: 100,
     visits: [
       Visit { stop: 1, place: 3, arrives: 130, begins: 150, leaves: 155 },
       Visit { stop: 0, place: 1, arrives: 175, begins: 175, leaves: 180 },

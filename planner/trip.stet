@@ -1,6 +1,7 @@
 // Turns the orders that a solver proposes, one for each day, into a finished trip. Every trip is
 // made here.
 
+import ./problem { Time }
 import ./rewards
 import ./rules
 import ./timetable { Timetable, Visit }
@@ -19,6 +20,8 @@ pub data Trip {
 }
 
 pub data DayRound {
+  // The time on the clock at which the traveler leaves the day's start.
+  sets_out: Time,
   visits: List<Visit>,
   // The time on the clock at the end of the day.
   finishes: Int,
@@ -96,7 +99,12 @@ fn round_on(problem: TripProblem, day: Size, order: [Size]) -> DayRound {
   }
 
   reward = order.sum(index => today.stops[index].reward)
-  DayRound { visits: timetable.visits, finishes: timetable.finishes, reward }
+  DayRound {
+    sets_out: timetable.sets_out,
+    visits: timetable.visits,
+    finishes: timetable.finishes,
+    reward,
+  }
 }
 
 fn total_reward(problem: TripProblem, orders: [List<Size>], days: [DayRound]) -> Int {

@@ -91,6 +91,7 @@ pub fn check(problem: TripProblem, trip: Trip) {
   orders = orders_of(trip)
   expect orders.size == problem.days.size and outcome(problem, orders)?.reward == trip.reward
   for index, day in trip.days {
+    expect day.sets_out == problem.days[index].departure
     expect model.outcome(day_alone(problem, index), orders[index])
       == model.Outcome { reward: day.reward, finishes: day.finishes }
   }

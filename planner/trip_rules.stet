@@ -94,6 +94,7 @@ pub spec fn on(problem: TripProblem, day: Int) -> Problem {
 
 pub spec fn as_round(day: DayRound) -> Round {
   Round {
+    sets_out: day.sets_out,
     visits: day.visits,
     finishes: day.finishes,
     reward: day.reward,
