@@ -9,6 +9,7 @@ pub module
 import ./planner/exact
 import ./planner/hours
 import ./planner/large
+import ./planner/late
 import ./planner/omission
 import ./planner/problem as problems
 import ./planner/round
@@ -57,6 +58,9 @@ pub data Options {
   attempts: Size = 10_000,
   // The same problem and options always give the same round. Another seed may find a better one.
   seed: Int = 0,
+  // Whether to set out after the departure instead of waiting at stops, as far as opening hours
+  // allow. The stops, their order and the finishing time stay the same.
+  leave_late: Bool = false,
 }
 
 // There's no round that visits the required stops and reaches the finish in time. That's certain if
@@ -113,7 +117,7 @@ pub fn plan(problem: Problem, options: Options = Options {}) -> Round fails Inva
 
   planned = round.complete(tidy, order, is_exact)
   proof hours.rules_still_hold(problem, tidy, planned)
-  planned
+  if options.leave_late { late.round(tidy, planned) } else { planned }
 }
 
 // There's no trip that visits the required stops and reaches each day's finish in time. As with

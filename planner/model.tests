@@ -2,7 +2,8 @@
 // to try it on.
 
 import random
-import ./problem { Finish, Problem, Stop, Travel, Window }
+import ./problem { Finish, Problem, Stop, Time, Travel, Window }
+import ./timetable { Visit }
 
 pub data Outcome { reward: Int, finishes: Int }
 
@@ -25,6 +26,31 @@ pub fn finish_time(problem: Problem, order: [Size]) -> Int? {
     :at_place(end) => clock + problem.travel.rows[place][end]
     :at_last_stop => clock
   }
+}
+
+// The visits of an order that keeps the opening hours, each as early as it can be.
+fn visits_of(problem: Problem, order: [Size]) -> List<Visit> {
+  one_way = Problem { ..problem, finish: :at_last_stop }
+  var visits = List<Visit>(), clock: Int = problem.departure, from = problem.start
+  for position, stop in order {
+    Stop { place, visit_length, .. } = problem.stops[stop]
+    arrives = clock + problem.travel.rows[from][place]
+    clock = finish_time(one_way, order[..position + 1]) else panic("the stop is open")
+    visits.push(Visit { stop, place, arrives, begins: clock - visit_length, leaves: clock })
+    from = place
+  }
+
+  visits
+}
+
+// When a round sets out if it leaves late, and its visits. That's later by all of its waiting, and
+// then one unit sooner at a time, for as long as it would miss a stop or finish at another time.
+pub fn leaving_late(problem: Problem, order: [Size]) -> (Time, List<Visit>) {
+  var later = copy problem
+  later.departure += visits_of(problem, order).sum(visit => visit.begins - visit.arrives)
+  while finish_time(later, order) != finish_time(problem, order) { later.departure -= 1 }
+
+  (later.departure, visits_of(later, order))
 }
 
 // What an order earns and when it ends, or none if it isn't a valid round.

@@ -112,6 +112,12 @@ fn latest_begin(stop: Stop, leave_by: Int) -> Int {
   min(stop.hours[opened - 1].closes, leave_by) - stop.visit_length
 }
 
+// The latest that the route could set out, and still keep the opening hours and the allowance.
+internal fn Route.latest_departure(self) -> Int {
+  first = @legs[0]
+  first.latest_arrival - (first.arrives - first.from.time)
+}
+
 internal fn Route.has(self, stop: Size) -> Bool {
   claim result == @order.has(stop)
 
