@@ -194,5 +194,5 @@ pub fn plan_trip(problem: TripProblem, options: Options = Options {}) -> Trip
   planned = trip.complete(tidy, orders, is_exact)
   proof trip_problem.rules_still_hold(problem, tidy, planned)
   proof trip_rules.days_follow_each_other(problem, planned)
-  planned
+  if options.leave_late { late.trip(tidy, planned) } else { planned }
 }

@@ -1,14 +1,26 @@
-// Has a finished round set out later, so that it waits less. Everything else about it was settled
-// from the departure, and stays as it is.
+// Has a finished round or trip set out later, so that it waits less. Everything else about it was
+// settled from the departure, and stays as it is.
 
-import ./problem { Problem, Time }
+import ./problem { Problem }
 import ./round { Round }
 import ./route { Route }
 import ./timetable { Timetable, Visit }
+import ./trip { DayRound, Trip }
+import ./trip_problem { TripProblem }
 
 pub fn round(problem: Problem, take planned: Round) -> Round {
   timetable = latest_timetable(problem, planned.visits, planned.finishes)
   Round { ..planned, sets_out: timetable.sets_out, visits: timetable.visits }
+}
+
+pub fn trip(problem: TripProblem, take planned: Trip) -> Trip {
+  days = List.filled_by(planned.days.size, day => day_round(problem.on(day), planned.days[day]))
+  Trip { ..planned, days }
+}
+
+fn day_round(today: Problem, planned: DayRound) -> DayRound {
+  timetable = latest_timetable(today, planned.visits, planned.finishes)
+  DayRound { ..planned, sets_out: timetable.sets_out, visits: timetable.visits }
 }
 
 // Sets out as late as these visits can, and still finish at the same time. That's later by all of

@@ -1,8 +1,9 @@
 // Compares leaving late with the same plan without it, and with the slow model.
 
-import rounds { NoRound, Options, Problem, Round, plan }
+import rounds { NoRound, NoTrip, Options, Problem, Round, Trip, TripProblem, plan, plan_trip }
 import ../planner/model
-import ../planner/samples { town }
+import ../planner/samples { town, town_trip }
+import ../planner/trip_model
 
 const exactly = Options {}
 const by_search = Options { exact_up_to: 0, attempts: 20 }
@@ -44,4 +45,43 @@ test "odd rounds leave late as the model says, whether or not that saves all the
 
 test "a large round leaves late as the model says" (seed: Int) {
   expect checked_round(town(seed, 30, 6000, true), by_search) is not none
+}
+
+fn checked_trip(problem: TripProblem, options: Options) -> Trip? {
+  late = Options { ..options, leave_late: true }
+  var expected = plan_trip(problem, options) catch NoTrip(failure) {
+    match failure {
+      :impossible => expect plan_trip(problem, late) fails NoTrip.impossible
+      :not_found => expect plan_trip(problem, late) fails NoTrip.not_found
+    }
+
+    return none
+  }
+
+  for day, order in trip_model.orders_of(expected) {
+    (sets_out, visits) = model.leaving_late(trip_model.day_alone(problem, day), order)
+    expected.days[day].sets_out = sets_out
+    expected.days[day].visits = visits
+  }
+
+  expect plan_trip(problem, late) == expected
+  expected
+}
+
+test "the days of odd trips leave late as the model says" {
+  options = each(exactly, by_search)
+  var late_days = 0
+  for seed in 0..1000 {
+    problem = trip_model.odd_problem(seed, seed % 9, 1 + seed % 4)
+    trip = checked_trip(problem, options) else continue
+    for day, round in trip.days {
+      late_days += Int(round.sets_out > problem.days[day].departure)
+    }
+  }
+
+  expect late_days >= 100
+}
+
+test "a large trip leaves late as the model says" (seed: Int) {
+  expect checked_trip(town_trip(seed, 30, 3, 4000, true), by_search) is not none
 }

@@ -1,7 +1,7 @@
 // Worked examples of leaving late, written as a caller would. Places 0 to 6 lie along a street.
 
 import rounds { Insertion, Omission, Options, Problem, Stop, Time, Travel, Visit, Window }
-import rounds { max_time, plan }
+import rounds { Day, Trip, TripProblem, max_time, plan, plan_trip }
 
 const late = Options { leave_late: true }
 
@@ -117,4 +117,24 @@ test "a round can set out as the clock ends" {
   problem = Problem { ..street([stop]), departure: 40, allowance: max_time, finish: :at_place(4) }
   round = plan(problem, late)
   expect round.sets_out == max_time and round.finishes == max_time + 40
+}
+
+fn hours_out(trip: Trip) -> List<(Time, Int)> { trip.days.map(day => (day.sets_out, day.finishes)) }
+
+test "each day of a trip leaves late by itself" {
+  stops = [open_at(2, [(60, 200)]), open_at(1, [(1030, 1100)])]
+  days = List.filled_by(3, day => Day { departure: 1000 * day, allowance: 100 })
+  problem = TripProblem { stops, travel: street([]).travel, days }
+  trip = plan_trip(problem, late)
+  expect hours_out(trip) == [(40, 90), (1020, 1050), (2000, 2000)]
+  expect trip.days.map(day => times(day.visits)) == [[(0, 60, 60, 70)], [(1, 1030, 1030, 1040)], []]
+  expect hours_out(plan_trip(problem)) == [(0, 90), (1000, 1050), (2000, 2000)]
+}
+
+test "trips are still compared by their time out from the departure" {
+  // Day 0 would be out for 30 once it had set out, but for 70 from its departure. Day 1 takes 50.
+  stop = open_at(1, [(50, 60), (1000, 1100)])
+  days = [Day { allowance: 100 }, Day { departure: 1000, allowance: 100, start: 3 }]
+  trip = plan_trip(TripProblem { stops: [stop], travel: street([]).travel, days }, late)
+  expect hours_out(trip) == [(0, 0), (1000, 1050)]
 }
