@@ -95,7 +95,7 @@ fn measure_trip(stop_count: Size, kind: Kind, day_count: Size, allowance: Time, 
   )
 }
 
-fn measure_trips() {
+fn measure_trips(options: Options) {
   sizes = [
     (16, 7, 1500),
     (16, 90, 1500),
@@ -106,7 +106,7 @@ fn measure_trips() {
   ]
   for (stop_count, day_count, allowance) in sizes {
     for kind in [Kind.always_open, Kind.opening_hours] {
-      measure_trip(stop_count, kind, day_count, allowance, Options {})
+      measure_trip(stop_count, kind, day_count, allowance, options)
     }
   }
 
@@ -118,19 +118,20 @@ fn measure_trips() {
     (20, 1500),
     (20, 50_000),
   ] {
-    measure_trip(stop_count, :always_open, 7, allowance, Options { exact_up_to: 24 })
+    measure_trip(stop_count, :always_open, 7, allowance, Options { ..options, exact_up_to: 24 })
   }
 }
 
-// Times rounds, or with the argument `trips`, trips.
+// Times rounds, or with the argument `trips`, trips. With `late`, they leave late.
 fn main() {
-  if Env.args() is [argument] and argument == "trips" { return measure_trips() }
+  options = Options { leave_late: Env.args().any(argument => argument == "late") }
+  if Env.args().any(argument => argument == "trips") { return measure_trips(options) }
 
   for stop_count in [16, 100, 1000, 5000] {
-    for kind in Kind.all { measure(stop_count, kind, Options {}) }
+    for kind in Kind.all { measure(stop_count, kind, options) }
   }
 
   for stop_count in [20, 24] {
-    measure(stop_count, :always_open, Options { exact_up_to: 24 })
+    measure(stop_count, :always_open, Options { ..options, exact_up_to: 24 })
   }
 }
