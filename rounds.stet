@@ -84,6 +84,9 @@ pub fn plan(problem: Problem, options: Options = Options {}) -> Round fails Inva
   claim never panics
   claim terminates
 
+  claim if succeeds and not options.leave_late { result.sets_out == problem.departure }
+  claim if succeeds and options.leave_late { rules.sets_out_latest(problem, result) }
+
   // A problem is refused as invalid just when it is, and for a mistake that it really has.
   claim (fails Invalid) == not rules.is_valid(problem)
   claim if fails Invalid(mistake) { rules.has_mistake(problem, mistake) }
@@ -115,9 +118,10 @@ pub fn plan(problem: Problem, options: Options = Options {}) -> Round fails Inva
       else fail NoRound.not_found
   }
 
-  planned = round.complete(tidy, order, is_exact)
+  var planned = round.complete(tidy, order, is_exact)
+  if options.leave_late { planned = late.round(tidy, planned) }
   proof hours.rules_still_hold(problem, tidy, planned)
-  if options.leave_late { late.round(tidy, planned) } else { planned }
+  planned
 }
 
 // There's no trip that visits the required stops and reaches each day's finish in time. As with
@@ -143,6 +147,16 @@ pub fn plan_trip(problem: TripProblem, options: Options = Options {}) -> Trip
   claim if succeeds { trip_rules.all_hold(problem, result) }
   claim never panics
   claim terminates
+
+  claim if succeeds {
+    every day, round in result.days {
+      if options.leave_late {
+        rules.sets_out_latest(trip_rules.on(problem, day), trip_rules.as_round(round))
+      } else {
+        round.sets_out == problem.days[day].departure
+      }
+    }
+  }
 
   // Nobody is still out when the next day begins, and the days' rewards add up to the trip's.
   claim if succeeds {
@@ -191,8 +205,9 @@ pub fn plan_trip(problem: TripProblem, options: Options = Options {}) -> Trip
       else fail NoTrip.not_found
   }
 
-  planned = trip.complete(tidy, orders, is_exact)
+  var planned = trip.complete(tidy, orders, is_exact)
+  if options.leave_late { planned = late.trip(tidy, planned) }
   proof trip_problem.rules_still_hold(problem, tidy, planned)
   proof trip_rules.days_follow_each_other(problem, planned)
-  if options.leave_late { late.trip(tidy, planned) } else { planned }
+  planned
 }

@@ -2,7 +2,7 @@
 
 part proofs/hours
 
-import ./problem { Problem, Stop, Window }
+import ./problem { Problem, Stop, Time, Window }
 import ./round { Round }
 import ./rules
 

@@ -25,6 +25,7 @@ pub fn complete(problem: Problem, proposal: [Size], is_exact: Bool) -> Round {
   claim never panics
   claim rules.all_hold(problem, result)
   claim result.is_exact == is_exact
+  claim result.sets_out == problem.departure
   claim rules.finish_time(problem, proposal) is some(time)
     and rules.is_as_good(result.reward, result.finishes, rules.reward_of(problem, proposal), time)
 

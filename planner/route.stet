@@ -3,7 +3,7 @@
 
 part proofs/route
 
-import ./problem { Problem, Stop }
+import ./problem { Problem, Stop, Time }
 import ./rewards
 import ./rules
 import ./timetable { Progress, set_out }
@@ -59,6 +59,7 @@ internal fn Route.of(problem: Problem, take order: List<Size>) -> Route? {
   claim never panics
   claim (result is not none) == rules.fits(problem, order)
   claim if result is some(route) { route.order == order and route.is_for(problem) }
+  claim if result is some(route) { are_latest_from(problem, order, route.legs, 0) }
 
   deadline = problem.deadline()
   var legs = List<Leg>(), from = set_out(problem), reward = 0
@@ -86,6 +87,7 @@ internal fn Route.of(problem: Problem, take order: List<Size>) -> Route? {
   for position, index in reverse order {
     invariant legs.size == order.size + 1 and are_timed(problem, order, legs)
     invariant are_safe_from(problem, order, legs, position)
+    invariant are_latest_from(problem, order, legs, position)
 
     onward = legs[position + 1]
     leave_by = onward.latest_arrival - (onward.arrives - onward.from.time)
@@ -114,6 +116,8 @@ fn latest_begin(stop: Stop, leave_by: Int) -> Int {
 
 // The latest that the route could set out, and still keep the opening hours and the allowance.
 internal fn Route.latest_departure(self) -> Int {
+  proved require 0 <= @legs[0].from.time <= @legs[0].arrives <= @legs[0].latest_arrival
+
   first = @legs[0]
   first.latest_arrival - (first.arrives - first.from.time)
 }

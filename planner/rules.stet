@@ -9,7 +9,7 @@ import ./problem { Invalid, Problem, Stop, Time }
 import ./round { Round }
 import ./timetable { Progress, Visit }
 
-// Rules 1 to 6 of NOTES.md.
+// Rules 1 to 6 and 16 of NOTES.md.
 pub spec fn all_hold(problem: Problem, round: Round) -> Bool {
   keeps_limits(problem, round)
     and never_waits_needlessly(problem, round)
@@ -20,7 +20,8 @@ pub spec fn all_hold(problem: Problem, round: Round) -> Bool {
 // Whether someone could make this round, however they came by it, and however long they wait.
 pub spec fn keeps_limits(problem: Problem, round: Round) -> Bool {
   round.finishes <= problem.departure + problem.allowance
-    and can_be_followed(problem, round.visits, round.finishes)
+    and round.sets_out >= problem.departure
+    and can_be_followed(leaving_at(problem, round.sets_out), round.visits, round.finishes)
     and has_required_stops(problem, order_of(round))
     and counts_each_reward_once(problem, order_of(round), round.reward)
 }
@@ -54,12 +55,50 @@ pub spec fn fits(problem: Problem, order: [Size]) -> Bool {
 
 pub spec fn order_of(round: Round) -> [Size] { round.visits.map(visit => visit.stop) }
 
-// Each visit, and the round itself, ends as soon as this order allows.
+// The round ends as soon as this order allows from the departure, and each visit ends as soon as it
+// can once the round has set out.
 pub spec fn never_waits_needlessly(problem: Problem, round: Round) -> Bool {
+  later = leaving_at(problem, round.sets_out)
   finish_time(problem, order_of(round)) == round.finishes and every done in 0..=round.visits.size {
-    after_order(problem, order_of(round)[..done]) == left_from(problem, round.visits, done)
+    after_order(later, order_of(round)[..done]) == left_from(later, round.visits, done)
   }
 }
+
+// This is only for timing a round. The allowance counts from the problem's own departure.
+pub spec fn leaving_at(problem: Problem, time: Time) -> Problem {
+  Problem { ..problem, departure: time }
+}
+
+// If the round set out any later, it would break the opening hours or finish later.
+pub spec fn sets_out_latest(problem: Problem, round: Round) -> Bool {
+  every time: Time {
+    if time > round.sets_out
+        and finish_time(leaving_at(problem, time), order_of(round)) is some(end) {
+      end > round.finishes
+    }
+  }
+}
+
+// Whether two rounds differ only in when they set out, and in their visits' times.
+pub spec fn is_same_plan(round: Round, other: Round) -> Bool {
+  order_of(other) == order_of(round)
+    and identical(other, Round { ..round, sets_out: other.sets_out, visits: other.visits })
+}
+
+// The late round sets out later by just the waiting that it saves. That's all of the usual round's,
+// if setting out so much later would keep the opening hours and finish at the same time.
+pub spec fn saves_waiting(problem: Problem, usual: Round, late: Round) -> Bool {
+  late.sets_out - problem.departure == waiting(usual.visits) - waiting(late.visits)
+    and waiting(late.visits) >= 0
+    and every time: Time {
+      if time == problem.departure + waiting(usual.visits)
+          and finish_time(leaving_at(problem, time), order_of(usual)) == usual.finishes {
+        late.sets_out == time
+      }
+    }
+}
+
+pub spec fn waiting(visits: [Visit]) -> Int { visits.sum(visit => visit.begins - visit.arrives) }
 
 pub spec fn has_required_stops(problem: Problem, order: [Size]) -> Bool {
   every index, stop in problem.stops {

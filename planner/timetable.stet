@@ -40,7 +40,8 @@ internal fn Timetable.of(problem: Problem, order: [Size]) -> Timetable? {
   proved require rules.is_ready(problem), rules.are_stops(problem, order)
   claim (result is none) == (rules.finish_time(problem, order) is none)
   claim if result is some(timetable) {
-    timetable.visits.map(visit => visit.stop) == order
+    timetable.sets_out == problem.departure
+      and timetable.visits.map(visit => visit.stop) == order
       and rules.finish_time(problem, order) == timetable.finishes
       and rules.can_be_followed(problem, timetable.visits, timetable.finishes)
       and every done in 0..=order.size {

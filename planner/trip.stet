@@ -34,6 +34,7 @@ pub fn complete(problem: TripProblem, proposal: [List<Size>], is_exact: Bool) ->
   claim never panics
   claim trip_rules.all_hold(problem, result)
   claim result.is_exact == is_exact
+  claim every day, round in result.days { round.sets_out == on(problem, day).departure }
   claim rules.is_as_good(
     result.reward,
     trip_rules.time_out(problem, result),
@@ -88,6 +89,7 @@ fn round_on(problem: TripProblem, day: Size, order: [Size]) -> DayRound {
   claim trip_rules.order_of(result) == order and trip_rules.keeps_day(on(problem, day), result)
   claim rules.never_waits_needlessly(on(problem, day), trip_rules.as_round(result))
   claim rules.finish_time(on(problem, day), order) == result.finishes
+  claim result.sets_out == on(problem, day).departure
   claim never panics
 
   today = problem.on(day)

@@ -12,7 +12,7 @@ import ./trip { DayRound, Trip }
 import ./trip_omission { TripInsertion, TripOmission }
 import ./trip_problem { Day, InvalidDays, TripProblem }
 
-// Rules 9 to 12 of NOTES.md.
+// Rules 9 to 12 and 16 of NOTES.md.
 pub spec fn all_hold(problem: TripProblem, trip: Trip) -> Bool {
   keeps_limits(problem, trip)
     and (every day, round in trip.days {
@@ -33,8 +33,18 @@ pub spec fn keeps_limits(problem: TripProblem, trip: Trip) -> Bool {
 
 pub spec fn keeps_day(today: Problem, round: DayRound) -> Bool {
   round.finishes <= today.departure + today.allowance
-    and rules.can_be_followed(today, round.visits, round.finishes)
+    and round.sets_out >= today.departure
+    and rules.can_be_followed(rules.leaving_at(today, round.sets_out), round.visits, round.finishes)
     and round.reward == rules.reward_of(today, order_of(round))
+}
+
+// Whether two trips differ only in when their days set out, and in their visits' times.
+pub spec fn is_same_plan(trip: Trip, other: Trip) -> Bool {
+  identical(other, Trip { ..trip, days: other.days })
+    and other.days.size == trip.days.size
+    and every day, round in trip.days {
+      rules.is_same_plan(as_round(round), as_round(other.days[day]))
+    }
 }
 
 // Whether a trip could take these orders, and keep rules 9 and 10.

@@ -107,13 +107,47 @@ pub proof fn order_is_timed_alike(problem: Problem, tidy: Problem, order: [Size]
 pub proof fn rules_still_hold(problem: Problem, tidy: Problem, round: Round) {
   require is_equivalent(problem, tidy), rules.all_hold(tidy, round)
   claim rules.all_hold(problem, round)
+  claim if rules.sets_out_latest(tidy, round) { rules.sets_out_latest(problem, round) }
 
   orders_fare_alike(problem, tidy)
+  round_is_timed_alike(problem, tidy, round)
   prove every order: List<Size> {
     rules.after_order(problem, order) == rules.after_order(tidy, order)
       and rules.busy_time(problem, order) == rules.busy_time(tidy, order)
   } by {
     order_is_timed_alike(problem, tidy, order)
+  }
+}
+
+pub proof fn round_is_timed_alike(problem: Problem, tidy: Problem, round: Round) {
+  spec later = rules.leaving_at(problem, round.sets_out)
+  spec later_tidy = rules.leaving_at(tidy, round.sets_out)
+
+  require is_equivalent(problem, tidy)
+  require rules.can_be_followed(later_tidy, round.visits, round.finishes)
+  require rules.never_waits_needlessly(tidy, round)
+
+  claim rules.can_be_followed(later, round.visits, round.finishes)
+  claim rules.never_waits_needlessly(problem, round)
+  claim if rules.sets_out_latest(tidy, round) { rules.sets_out_latest(problem, round) }
+
+  order_is_timed_alike(problem, tidy, rules.order_of(round))
+  prove every done in 0..=round.visits.size {
+    rules.after_order(later, rules.order_of(round)[..done])
+      == rules.after_order(later_tidy, rules.order_of(round)[..done])
+  } by {
+    visits_end_alike(later, later_tidy, rules.order_of(round)[..done])
+  }
+
+  prove every time: Time {
+    rules.finish_time(rules.leaving_at(problem, time), rules.order_of(round))
+      == rules.finish_time(rules.leaving_at(tidy, time), rules.order_of(round))
+  } by {
+    order_is_timed_alike(
+      rules.leaving_at(problem, time),
+      rules.leaving_at(tidy, time),
+      rules.order_of(round),
+    )
   }
 }
 

@@ -58,3 +58,70 @@ internal proof fn rest_fits(route: Route, problem: Problem, others: [Size], posi
     rest_fits(route, problem, others + [stop], position + 1)
   }
 }
+
+// Whether, from the leg at `first` on, no arrival after the latest would leave time for the next
+// one.
+internal spec fn are_latest_from(
+  problem: Problem,
+  order: [Size],
+  legs: [Leg],
+  first: Size,
+) -> Bool {
+  legs.size == order.size + 1 and every position in first..order.size {
+    problem.stops.get(order[position]) is some(stop)
+      and is_latest(stop, legs[position], legs[position + 1])
+  }
+}
+
+spec fn is_latest(stop: Stop, into: Leg, onward: Leg) -> Bool {
+  every arrival: Int {
+    if can_end_by(stop, arrival, onward.latest_arrival - (onward.arrives - onward.from.time)) {
+      arrival <= into.latest_arrival
+    }
+  }
+}
+
+// Setting out by a route's latest departure meets each of its latest arrivals, and setting out
+// after it meets none.
+internal proof fn latest_departure_decides(
+  route: Route,
+  problem: Problem,
+  sets_out: Time,
+  done: Int,
+) {
+  require route.is_for(problem), are_latest_from(problem, route.order, route.legs, 0)
+  require 0 <= done <= route.order.size
+  claim (sets_out <= route.latest_departure())
+    == (rules.after_order(rules.leaving_at(problem, sets_out), route.order[..done]) is some(from)
+      and from.time + journey_to(problem, route.order, from.place, done)
+        <= route.legs[done].latest_arrival)
+
+  if done > 0 {
+    latest_departure_decides(route, problem, sets_out, done - 1)
+    prove route.order[..done][..done - 1] == route.order[..done - 1]
+    stop = problem.stops[route.order[done - 1]]
+    prove leaves_time(stop, route.legs[done - 1], route.legs[done])
+    prove is_latest(stop, route.legs[done - 1], route.legs[done])
+    if rules.after_order(rules.leaving_at(problem, sets_out), route.order[..done - 1])
+        is some(from) {
+      latest_arrival_decides(
+        stop,
+        route.legs[done - 1],
+        route.legs[done],
+        from.time + journey_to(problem, route.order, from.place, done - 1),
+      )
+    }
+  }
+}
+
+proof fn latest_arrival_decides(stop: Stop, into: Leg, onward: Leg, arrival: Int) {
+  spec leave_by = onward.latest_arrival - (onward.arrives - onward.from.time)
+
+  require leaves_time(stop, into, onward), is_latest(stop, into, onward)
+
+  claim (arrival <= into.latest_arrival)
+    == (rules.earliest_end(stop, arrival) is some(end) and end <= leave_by)
+
+  unfold can_end_by(stop, arrival, leave_by)
+  unfold can_end_by(stop, into.latest_arrival, leave_by)
+}

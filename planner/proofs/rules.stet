@@ -30,7 +30,64 @@ pub proof fn every_round_has_a_feasible_order(problem: Problem) {
         and time <= round.finishes
     }
   } by {
-    no_timetable_ends_sooner(problem, round.visits, round.finishes)
+    no_late_timetable_ends_sooner(problem, round.sets_out, round.visits, round.finishes)
+  }
+}
+
+pub proof fn no_late_timetable_ends_sooner(
+  problem: Problem,
+  sets_out: Time,
+  visits: [Visit],
+  finishes: Int,
+) {
+  require sets_out >= problem.departure
+  require can_be_followed(leaving_at(problem, sets_out), visits, finishes)
+  claim finish_time(problem, visits.map(visit => visit.stop)) is some(time) and time <= finishes
+
+  no_timetable_ends_sooner(leaving_at(problem, sets_out), visits, finishes)
+  leaving_later_saves_no_time(problem, sets_out, visits.map(visit => visit.stop))
+}
+
+pub proof fn leaving_later_saves_no_time(problem: Problem, sets_out: Time, order: [Size]) {
+  require sets_out >= problem.departure
+  claim if after_order(leaving_at(problem, sets_out), order) is some(late) {
+    after_order(problem, order) is some(soon)
+      and soon.place == late.place
+      and soon.time <= late.time
+  }
+
+  if order.size > 0 {
+    leaving_later_saves_no_time(problem, sets_out, order[..order.size - 1])
+  }
+}
+
+pub proof fn latest_round_saves_waiting(problem: Problem, usual: Round, late: Round) {
+  require usual.sets_out == problem.departure,
+    is_same_plan(usual, late),
+    sets_out_latest(problem, late)
+  require can_be_followed(leaving_at(problem, usual.sets_out), usual.visits, usual.finishes)
+  require can_be_followed(leaving_at(problem, late.sets_out), late.visits, late.finishes)
+  claim saves_waiting(problem, usual, late)
+
+  only_waiting_differs(problem, usual, late, usual.visits.size)
+}
+
+// Two rounds in one order spend the same time on their first `done` journeys and visits.
+proof fn only_waiting_differs(problem: Problem, usual: Round, late: Round, done: Int) {
+  spec usual_left = left_from(leaving_at(problem, usual.sets_out), usual.visits, done)
+  spec late_left = left_from(leaving_at(problem, late.sets_out), late.visits, done)
+
+  require order_of(usual) == order_of(late), 0 <= done <= usual.visits.size
+  require can_be_followed(leaving_at(problem, usual.sets_out), usual.visits, usual.finishes)
+  require can_be_followed(leaving_at(problem, late.sets_out), late.visits, late.finishes)
+
+  claim usual_left.place == late_left.place and waiting(late.visits[..done]) >= 0
+  claim usual_left.time - usual.sets_out - waiting(usual.visits[..done])
+    == late_left.time - late.sets_out - waiting(late.visits[..done])
+
+  if done > 0 {
+    only_waiting_differs(problem, usual, late, done - 1)
+    prove order_of(usual)[done - 1] == order_of(late)[done - 1]
   }
 }
 

@@ -66,6 +66,13 @@ pub proof fn rules_still_hold(problem: TripProblem, tidy: TripProblem, trip: Tri
   require is_equivalent(problem, tidy), problem.days.size > 0, trip_rules.all_hold(tidy, trip)
 
   claim trip_rules.all_hold(problem, trip)
+  claim every day, round in trip.days {
+    if rules.sets_out_latest(on(tidy, day), trip_rules.as_round(round)) {
+      rules.sets_out_latest(on(problem, day), trip_rules.as_round(round))
+    }
+  } by {
+    hours.round_is_timed_alike(on(problem, day), on(tidy, day), trip_rules.as_round(round))
+  }
 
   totals_are_alike(problem, tidy, orders)
   prove hours.is_equivalent(on(problem, 0), on(tidy, 0))
@@ -76,6 +83,7 @@ pub proof fn rules_still_hold(problem: TripProblem, tidy: TripProblem, trip: Tri
     prove hours.is_equivalent(on(problem, day), on(tidy, day))
     prove trip_rules.keeps_day(on(tidy, day), round)
     prove rules.never_waits_needlessly(on(tidy, day), trip_rules.as_round(round))
+    hours.round_is_timed_alike(on(problem, day), on(tidy, day), trip_rules.as_round(round))
   }
 
   prove trip_rules.keeps_limits(problem, trip)

@@ -65,7 +65,12 @@ pub proof fn every_trip_has_feasible_orders(problem: TripProblem) {
       rules.finish_time(on(problem, day), orders_of(trip)[day]) is some(time)
         and time <= round.finishes
     } by {
-      rules.no_timetable_ends_sooner(on(problem, day), round.visits, round.finishes)
+      rules.no_late_timetable_ends_sooner(
+        on(problem, day),
+        round.sets_out,
+        round.visits,
+        round.finishes,
+      )
     }
   }
 }
