@@ -1,8 +1,6 @@
 // Has a finished round or trip set out later, so that it waits less. Everything else about it was
 // settled from the departure, and stays as it is.
 
-part proofs/late
-
 import ./problem { Problem, Time }
 import ./round { Round }
 import ./route as routes { Route }
@@ -64,17 +62,13 @@ fn latest_timetable(problem: Problem, visits: [Visit], finishes: Int) -> Timetab
   }
 
   claim every time: Time {
-    if time > result.sets_out
-        and rules.finish_time(rules.leaving_at(problem, time), stops) is some(end) {
-      end > finishes
-    }
+    if time > result.sets_out { not rules.finishes_by(problem, time, stops, finishes) }
   }
 
   claim never panics
 
   order = visits.map(visit => visit.stop)
   sets_out = latest_departure(problem, order, finishes)
-  proof stays_ready(problem, rules.leaving_at(problem, sets_out))
   proof rules.leaving_later_saves_no_time(problem, sets_out, order)
   Timetable.of(Problem { ..problem, departure: sets_out }, order)
     else panic("leaving late broke the opening hours")
@@ -85,25 +79,18 @@ fn latest_departure(problem: Problem, order: [Size], finishes: Int) -> Time {
   proved require rules.finish_time(problem, order) == finishes
   claim result >= problem.departure
   claim every time: Time {
-    (time <= result) == finishes_by(problem, time, order, finishes)
+    (time <= result) == rules.finishes_by(problem, time, order, finishes)
   }
 
   claim never panics
 
   proof rules.no_visit_ends_before_departure(problem, order)
   no_time_to_spare = Problem { ..problem, allowance: finishes - problem.departure }
-  proof stays_ready(problem, no_time_to_spare)
-  proof allowance_changes_no_time(problem, no_time_to_spare, order)
   route = Route.of(no_time_to_spare, order) else panic("a round didn't fit its own time")
   prove every time: Time {
-    (time <= route.latest_departure()) == finishes_by(problem, time, order, finishes)
+    (time <= route.latest_departure()) == rules.finishes_by(problem, time, order, finishes)
   } by {
     routes.latest_departure_decides(route, no_time_to_spare, time, order.size)
-    allowance_changes_no_time(
-      rules.leaving_at(problem, time),
-      rules.leaving_at(no_time_to_spare, time),
-      order,
-    )
   }
 
   route.latest_departure()

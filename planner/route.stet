@@ -87,7 +87,6 @@ internal fn Route.of(problem: Problem, take order: List<Size>) -> Route? {
   for position, index in reverse order {
     invariant legs.size == order.size + 1 and are_timed(problem, order, legs)
     invariant are_safe_from(problem, order, legs, position)
-    invariant are_latest_from(problem, order, legs, position)
 
     onward = legs[position + 1]
     leave_by = onward.latest_arrival - (onward.arrives - onward.from.time)

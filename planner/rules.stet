@@ -72,11 +72,14 @@ pub spec fn leaving_at(problem: Problem, time: Time) -> Problem {
 // If the round set out any later, it would break the opening hours or finish later.
 pub spec fn sets_out_latest(problem: Problem, round: Round) -> Bool {
   every time: Time {
-    if time > round.sets_out
-        and finish_time(leaving_at(problem, time), order_of(round)) is some(end) {
-      end > round.finishes
+    if time > round.sets_out {
+      not finishes_by(problem, time, order_of(round), round.finishes)
     }
   }
+}
+
+pub spec fn finishes_by(problem: Problem, sets_out: Time, order: [Size], finishes: Int) -> Bool {
+  finish_time(leaving_at(problem, sets_out), order) is some(time) and time <= finishes
 }
 
 // Whether two rounds differ only in when they set out, and in their visits' times.

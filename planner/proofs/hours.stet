@@ -131,7 +131,6 @@ pub proof fn round_is_timed_alike(problem: Problem, tidy: Problem, round: Round)
   claim rules.never_waits_needlessly(problem, round)
   claim if rules.sets_out_latest(tidy, round) { rules.sets_out_latest(problem, round) }
 
-  order_is_timed_alike(problem, tidy, rules.order_of(round))
   prove every done in 0..=round.visits.size {
     rules.after_order(later, rules.order_of(round)[..done])
       == rules.after_order(later_tidy, rules.order_of(round)[..done])

@@ -98,10 +98,7 @@ internal proof fn latest_departure_decides(
 
   if done > 0 {
     latest_departure_decides(route, problem, sets_out, done - 1)
-    prove route.order[..done][..done - 1] == route.order[..done - 1]
     stop = problem.stops[route.order[done - 1]]
-    prove leaves_time(stop, route.legs[done - 1], route.legs[done])
-    prove is_latest(stop, route.legs[done - 1], route.legs[done])
     if rules.after_order(rules.leaving_at(problem, sets_out), route.order[..done - 1])
         is some(from) {
       latest_arrival_decides(
@@ -123,5 +120,4 @@ proof fn latest_arrival_decides(stop: Stop, into: Leg, onward: Leg, arrival: Int
     == (rules.earliest_end(stop, arrival) is some(end) and end <= leave_by)
 
   unfold can_end_by(stop, arrival, leave_by)
-  unfold can_end_by(stop, into.latest_arrival, leave_by)
 }

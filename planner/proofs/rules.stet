@@ -34,6 +34,7 @@ pub proof fn every_round_has_a_feasible_order(problem: Problem) {
   }
 }
 
+// Nor does one that sets out after the departure.
 pub proof fn no_late_timetable_ends_sooner(
   problem: Problem,
   sets_out: Time,
@@ -85,10 +86,7 @@ proof fn only_waiting_differs(problem: Problem, usual: Round, late: Round, done:
   claim usual_left.time - usual.sets_out - waiting(usual.visits[..done])
     == late_left.time - late.sets_out - waiting(late.visits[..done])
 
-  if done > 0 {
-    only_waiting_differs(problem, usual, late, done - 1)
-    prove order_of(usual)[done - 1] == order_of(late)[done - 1]
-  }
+  if done > 0 { only_waiting_differs(problem, usual, late, done - 1) }
 }
 
 pub proof fn closed_stop_spoils_order(problem: Problem, order: [Size], done: Int) {

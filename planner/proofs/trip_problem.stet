@@ -80,9 +80,6 @@ pub proof fn rules_still_hold(problem: TripProblem, tidy: TripProblem, trip: Tri
     trip_rules.keeps_day(on(problem, day), round)
       and rules.never_waits_needlessly(on(problem, day), trip_rules.as_round(round))
   } by {
-    prove hours.is_equivalent(on(problem, day), on(tidy, day))
-    prove trip_rules.keeps_day(on(tidy, day), round)
-    prove rules.never_waits_needlessly(on(tidy, day), trip_rules.as_round(round))
     hours.round_is_timed_alike(on(problem, day), on(tidy, day), trip_rules.as_round(round))
   }
 
