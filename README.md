@@ -1,6 +1,6 @@
 # Most Rewarding Round
 
-`rounds` is a Stet package that chooses which stops to visit, and in what order, when there is time for only some. You give it stops with rewards, visit lengths and opening hours, the travel times between them, and an allowance. It returns a timed round, and the extra time that each omitted stop would need. It can also plan a [trip of several days](#planning-a-trip) in one call.
+`rounds` is a Stet package that chooses which stops to visit, and in what order, when there is time for only some. You give it stops with rewards, visit lengths and opening hours, the travel times between them, and an allowance. It returns a timed round, and the extra time that each omitted stop would need. It can also plan a [trip of several days](#planning-a-trip) in one call, and have you [leave late](#leaving-late) instead of waiting.
 
 ## Using it
 
@@ -45,7 +45,7 @@ Times are whole numbers from 0 to 10^18, in one unit of your choice. A `Time` ou
 | `Problem` | `stops`, `travel` and `allowance`. Optionally the `departure` time (0), the `start` place (0), and the `finish`: `:at_start` (the default), `:at_place(p)` or `:at_last_stop`. |
 | `Stop` | Its `place` and `reward`, which may be negative. Optionally a `name`, a `visit_length`, `is_required`, and `hours`, a list of `Window { opens, closes }`. It's always open if you leave `hours` out, and closed if the list is empty. |
 | `Travel` | The time from each place to each other, by `Travel.of(rows)` or `Travel.measured(place_count, (from, to) => …)`. The two directions may differ. Give the time of the quickest way, since the planner doesn't find paths through a road network. |
-| `Options` | An optional second argument of `plan`: `exact_up_to` (16 stops, and at most 24), `attempts` (10,000) and `seed` (0). The same problem and options always give the same round. |
+| `Options` | An optional second argument of `plan`: `exact_up_to` (16 stops, and at most 24), `attempts` (10,000), `seed` (0) and `leave_late` (false). The same problem and options always give the same round. |
 
 A visit has to begin and end within one window. An early arrival waits, and waiting uses up the allowance. The clock ends at 10^18, so no visit can end after that, even at a stop that's always open.
 
@@ -54,7 +54,7 @@ A `stop` here is an index into your list.
 
 | Type | What it holds |
 |-|-|
-| `Round` | Its `visits`, the time at which it `finishes`, its `reward`, the `omitted` stops, and whether it `is_exact`. |
+| `Round` | Its `visits`, the times at which it `sets_out` and `finishes`, its `reward`, the `omitted` stops, and whether it `is_exact`. |
 | `Visit` | The `stop` and its `place`, and when the traveler `arrives`, `begins` and `leaves`. |
 | `Omission` | The `stop`, its least `detour` in travel and visiting with opening hours ignored, and its best `insertion`. That's none if every position would break some stop's opening hours. |
 | `Insertion` | The `position` among the visits, the `extra_time` by which the round would end later, and the `overrun` past the allowance. Each is for that one stop alone, with the visits kept in order. |
@@ -125,7 +125,7 @@ Castle would overrun day 0 by 80
 | `TripProblem` | `stops`, `travel` and `days`. |
 | `Day` | Its `allowance`, and optionally its `departure`, `start` and `finish`, as in a `Problem`. |
 | `Trip` | A `DayRound` for each of its `days`, its total `reward`, the `omitted` stops, and whether it `is_exact`. |
-| `DayRound` | That day's `visits`, the time at which it `finishes`, and its `reward`. |
+| `DayRound` | That day's `visits`, the times at which it `sets_out` and `finishes`, and its `reward`. |
 | `TripOmission` | The `stop`, its least `detour` on any day, and its best `insertion`: the one with the least overrun, then the least extra time, then the earliest day. That's none if each would break opening hours, or end its day after the next day's departure. |
 | `TripInsertion` | The `day`, and the `position`, `extra_time` and `overrun` on that day. The other visits keep their days and order. |
 
@@ -151,13 +151,48 @@ A trip with at most `exact_up_to` stops is solved exactly, however many days it 
 
 On random towns of 100 to 200 stops, the search earned about 5% more than planning each day from what the last one left, and 2 to 3% more with narrow opening hours. It isn't sure to earn more: a few towns got up to 2% less, and with 30 days or 5,000 stops the two were about level. Where required stops filled all of four or five days, it said `not_found` for 13 of 200 trips that could be made.
 
+## Leaving late
+A round, or a day of a trip, `sets_out` at its departure, even if it then has to wait for a stop to open. With the option `leave_late`, you spend that time at home instead. This example is demo/late/main.stet.
+
+```stet
+import local/rounds { Options, Problem, Stop, Travel, Window }
+
+fn main() {
+  from_ten: List<Window> = [Window { opens: 600, closes: 1020 }]
+  stops: List<Stop> = [
+    Stop { name: "Garage", place: 1, reward: 3, visit_length: 20 },
+    Stop { name: "Florist", place: 2, reward: 5, visit_length: 30, hours: from_ten },
+  ]
+
+  // The rep can leave home, which is place 0, from eight.
+  travel = Travel.of([[0, 10, 25], [10, 0, 15], [25, 15, 0]])
+  problem = Problem { stops, travel, departure: 480, allowance: 240 }
+
+  for leave_late in [false, true] {
+    round = rounds.plan(problem, Options { leave_late })
+    calls = round.visits.map(visit => "{stops[visit.stop].name} at {visit.begins}").join(", ")
+    Console.print("Out at {round.sets_out}, {calls}, home at {round.finishes}")
+  }
+}
+```
+```text
+Out at 480, Garage at 490, Florist at 600, home at 655
+Out at 555, Garage at 565, Florist at 600, home at 655
+```
+
+The visits and their order are chosen as usual. The round then sets out later by the time that it would have spent waiting at all of its stops, and each visit is as early as it can be from there. With no waiting or no visits, it sets out at its departure. `plan_trip` takes the same option, and each day does this by itself.
+
+**Some waiting can remain,** if a stop that comes before the wait would have closed. The round then sets out as late as it can and still finish at the same time. If the garage above closed at 540, the rep would set out at 510, and wait 45 for the florist. A visit may move to a later window of its stop, if the round finishes no later for it.
+
+Only `sets_out` and the visits' times change. The departure is still the earliest that you can leave, and the allowance, a trip's time out and the omitted stops' figures all count from it. So to fit in an omitted stop, you may have to leave at the departure. The option made no measurable difference to the times above, which `bench/main.stet late` and `bench/main.stet trips late` check.
+
 ## What's proved and tested
-The claims are on `plan` and `plan_trip` in rounds.stet, and planner/rules.stet and planner/trip_rules.stet define their terms. None of them rests on a check at run time.
+The claims are on `plan` and `plan_trip` in rounds.stet, or in proved.stet if they compare two calls. planner/rules.stet and planner/trip_rules.stet define their terms. None of them rests on a check at run time.
 
 **Proved** of every round that `plan` returns, of any size:
 - It fits the allowance, has every required stop, and visits no stop twice. Its reward is the sum of the visited stops' rewards.
 - The timetable can be followed. It leaves time for each journey and visit, and each visit lies within its stop's opening hours.
-- It never waits needlessly. No timetable with the same order ends a visit, or the round, sooner.
+- It never waits needlessly. No timetable with the same order ends the round sooner, and none that also sets out at the same time ends a visit sooner.
 - No omitted stop with a positive reward could be inserted at any position without breaking the opening hours or the allowance.
 - Each stop that isn't visited is listed once as omitted. Its extra time and overrun are right for its position, no position needs less, and it has no insertion only if none keeps the opening hours.
 - An omitted stop's detour is the least that it would add to the round's travel and visits, at any position.
@@ -182,6 +217,13 @@ The claims are on `plan` and `plan_trip` in rounds.stet, and planner/rules.stet 
 - A trip `is_exact` just when the problem is that small. Only such a problem gets `impossible`, and only a larger one gets `not_found`.
 - It fails with `Invalid` or `InvalidDays` just when the input has a mistake, and names one that it really has.
 - It ends, and never panics, though it can take long or run out of memory.
+
+**Proved** of leaving late, for every round and every day of a trip:
+- All of the above holds with the option on or off.
+- It never sets out before its departure, and with the option off it sets out just then.
+- The option never changes which stops are visited, on which day, in what order, or the finishing time. Nor does it change the rewards, the omitted stops and their figures, `is_exact`, or any refusal or failure.
+- With it on, setting out any later would break the opening hours or finish later.
+- It sets out later by just the waiting that it saves. That's all of the waiting, whenever setting out so much later keeps the opening hours and the finishing time.
 
 The proofs take Stet's own libraries, such as `random`, to work as they say.
 
