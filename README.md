@@ -187,48 +187,52 @@ The visits and their order are chosen as usual. The round then sets out later by
 Only `sets_out` and the visits' times change. The departure is still the earliest that you can leave, and the allowance, a trip's time out and the omitted stops' figures all count from it. So to fit in an omitted stop, you may have to leave at the departure. The option made no measurable difference to the times above, which `bench/main.stet late` and `bench/main.stet trips late` check.
 
 ## What's proved and tested
-The claims are on `plan` and `plan_trip` in rounds.stet, or in proved.stet if they compare two calls. planner/rules.stet and planner/trip_rules.stet define their terms. None of them rests on a check at run time.
+The claims are on `plan` and `plan_trip` in rounds.stet, or in proved.stet if they compare two calls. planner/rules.stet and planner/trip_rules.stet define their terms.
+
+A problem is *small* if it has at most `exact_up_to` stops. **For a larger one, it's proved that any answer keeps the rules, but not that you get an answer, or a good one.** The search checks on every call that it has fitted in the required stops in time, and says `not_found` if it hasn't. That can happen even when there's plenty of room, as REVIEWS.md shows.
 
 **Proved** of every round that `plan` returns, of any size:
 - It fits the allowance, has every required stop, and visits no stop twice. Its reward is the sum of the visited stops' rewards.
 - The timetable can be followed. It leaves time for each journey and visit, and each visit lies within its stop's opening hours.
-- It never waits needlessly. No timetable with the same order ends the round sooner, and none that also sets out at the same time ends a visit sooner.
+- It never waits needlessly. With the stops in that order, the round couldn't end sooner, and once you've set out, no visit could.
 - No omitted stop with a positive reward could be inserted at any position without breaking the opening hours or the allowance.
-- Each stop that isn't visited is listed once as omitted. Its extra time and overrun are right for its position, no position needs less, and it has no insertion only if none keeps the opening hours.
+- Each stop that isn't visited is listed once as omitted. Its insertion is at a position that needs the least extra time, and has the right extra time and overrun. If it has no insertion, every position would break the opening hours.
 - An omitted stop's detour is the least that it would add to the round's travel and visits, at any position.
 
-**Proved** of a valid problem with at most `exact_up_to` stops:
+**Proved** of a small problem with no mistake in it:
 - It gets a round if there is one, so `impossible` is true.
 - No other round earns more, and none that earns as much ends sooner.
 
 **Proved** of every call of `plan` or `Travel.of`:
-- `plan` ends, and never panics, even with the largest numbers. That doesn't say how long it takes, and it can still run out of memory.
-- A round `is_exact` just when the problem has at most `exact_up_to` stops. Only such a problem gets `impossible`, and only a larger one gets `not_found`.
+- `plan` ends, and never panics, even with the largest numbers.
+- A round `is_exact` just when the problem is small. Only a small problem gets `impossible`, and only a larger one gets `not_found`.
 - `plan` and `Travel.of` fail with `Invalid` just when the input has a mistake, and they name one that it really has. `Travel.of` keeps each time as you gave it.
 
 **Proved** of every trip that `plan_trip` returns, of any size:
 - No stop is visited twice, on one day or on two, and every required stop is on some day. Each day's reward is the sum of its stops' rewards, and the trip's is the sum of the days'.
 - Each day's timetable can be followed, never waits needlessly, and ends within that day's allowance, so no later than the next day departs.
 - No omitted stop with a positive reward could be inserted at any position of any day without breaking the opening hours or that day's allowance.
-- Each stop that isn't visited is listed once, in the stops' order, with its least detour over all days and positions. Its insertion counts, has the right figures and ranks first, and it has none only if none counts.
+- Each stop that isn't visited is listed once, in the stops' order, with its least detour over all days and positions.
+- An omitted stop's insertion has the right figures, and is the best: the least overrun, then the least extra time, then the earliest day. It has no insertion just when each would break the opening hours, or end its day after the next day departs.
 
 **Proved** of every call of `plan_trip`:
-- A valid problem with at most `exact_up_to` stops gets a trip if there is one. No other trip earns more, and none that earns as much has less time out.
-- A trip `is_exact` just when the problem is that small. Only such a problem gets `impossible`, and only a larger one gets `not_found`.
+- A small problem with no mistake in it gets a trip if there is one. No other trip earns more, and none that earns as much has less time out.
+- A trip `is_exact` just when the problem is small. Only a small problem gets `impossible`, and only a larger one gets `not_found`.
 - It fails with `Invalid` or `InvalidDays` just when the input has a mistake, and names one that it really has.
-- It ends, and never panics, though it can take long or run out of memory.
+- It ends, and never panics.
 
 **Proved** of leaving late, for every round and every day of a trip:
-- All of the above holds with the option on or off.
+- All of the above holds with the option on or off. The allowance, time out and the omitted stops' figures count from the departure, however late you set out.
 - It never sets out before its departure, and with the option off it sets out just then.
 - The option never changes which stops are visited, on which day, in what order, or the finishing time. Nor does it change the rewards, the omitted stops and their figures, `is_exact`, or any refusal or failure.
 - With it on, setting out any later would break the opening hours or finish later.
-- It sets out later by just the waiting that it saves. That's all of the waiting, whenever setting out so much later keeps the opening hours and the finishing time.
+- The extra time at home equals the waiting that it saves. It saves all of the waiting, unless setting out that late would break the opening hours or finish later.
 
-The proofs take Stet's own libraries, such as `random`, to work as they say.
+Nothing is proved about how long a call takes, and it can run out of memory. Making the input can panic before the call, if a number is outside its type's range, as a negative time or place is, or an `exact_up_to` above 24. The proofs take Stet's own libraries, such as `random`, to work as they say.
 
 **Only tested,** mostly against the exact solver or a slow model:
-- That the search finds a round or a trip when there is one, and a good one. The claims would allow `not_found` for every large problem.
+- That the search usually finds a round or a trip when there is one, and a good one.
+- That a small trip leaves the later days free, of those that suit its stops equally well.
 - That an optional stop which earns nothing is only visited as a shortcut.
 - That a window which no visit could use within the allowance never changes which round you get, or a trip's visits.
 - That a trip of one day gets the same round as from `plan`.
