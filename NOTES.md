@@ -1,9 +1,7 @@
 # Notes
 
 ## Open questions about the spec
-**How late should I leave when a stop would have closed?** The ticket "Let me leave late instead of waiting" says to set out later by all of the round's waiting. But a stop that comes before the wait may have closed by then, or only open again too late to finish at the same time, which would break rule 2 or 15. Say A is 10 away and open 0 to 30, B is 20 further and opens at 100, and each visit takes 10. The round waits 60, but setting out at 60 misses A.
-
-Only in such a round, the rules win: it sets out as late as it can and still finish at the same time, here at 10, and the rest of the waiting stays. Is that what you want, or should it set out at its departure?
+None.
 
 ## Rules that must always hold
 Of a round:
@@ -33,7 +31,7 @@ Of leaving late, in a round or a trip:
 ## Other rules
 These hold for a round, and for each day of a trip:
 - It says when it sets out. That's its departure, unless I ask to leave late.
-- If I do, it sets out later by all the time that it would have spent waiting, or by as much of that as opening hours allow without finishing later. Each visit is then as early as it can be, which may be in a later window than before.
+- If I do, it sets out later by all the time that it would have spent waiting, or by as much of that as opening hours allow without finishing later, even if that uses up a visit's margin before closing. Each visit is then as early as it can be, which may be in a later window than before.
 - The allowance, time out and the omitted stops' figures count from the departure, however late it sets out. So to fit in an omitted stop, I may have to leave at the departure.
 - Leaving late changes no reward, refusal or failure, or whether the answer is exact.
 - A visit has to end by closing time. For a last admission, add the visit's length to the closing time.
