@@ -1,0 +1,68 @@
+// Worked examples with too many stops to solve exactly, written as a caller would.
+
+import rounds { Day, Insertion, Omission, Options, Problem, Round, Stop, Time, Travel }
+import rounds { TripProblem, Window, max_time, plan, plan_trip }
+
+fn two_places(apart: Int) -> Travel { Travel.of([[0, apart], [apart, 0]]) }
+
+// A required stop at place 1, with the times at which each of its windows opens and closes.
+fn call(spells: [(Int, Int)]) -> Stop {
+  hours = spells.map(((opens, closes)) => Window { opens, closes })
+  Stop { place: 1, reward: 5, visit_length: 10, is_required: true, hours }
+}
+
+fn always_open() -> Stop { call([(0, max_time)]) }
+
+fn days_of(count: Size, allowance: Time) -> List<Day> {
+  List.filled_by(count, day => Day { departure: 1440 * day + 480, allowance })
+}
+
+fn order_of(round: Round) -> List<Size> { round.visits.map(visit => visit.stop) }
+
+fn first_stops(count: Size) -> List<Size> { List.filled_by(count, stop => Size(stop)) }
+
+// Seventeen stops that only fit in the list's order, and have these later hours too.
+fn morning_calls(later: [(Int, Int)]) -> Problem {
+  stops = List.filled_by(17, i => call([(10 * i + 30, 10 * i + 70)] + later))
+  Problem { stops, travel: two_places(60), allowance: 480 }
+}
+
+test "a second window that's too late to get home from doesn't lose the round" {
+  options = Options { seed: each(0..8) }
+  round = plan(morning_calls([(each(411, 450, 470), 720)]), options)
+  expect order_of(round) == first_stops(17) and round.reward == 85 and round.finishes == 290
+  expect round == plan(morning_calls([]), options)
+}
+
+test "a window that leaves just enough time to get home is used" {
+  var problem = morning_calls([(450, 720)])
+  problem.stops.push(call([(410, 720)]))
+  round = plan(problem, Options { seed: each(0..8) })
+  expect round.visits.last().map(visit => (visit.stop, visit.begins, visit.leaves))
+    == (17, 410, 420)
+  expect round.reward == 90 and round.finishes == 480
+}
+
+test "a window that's too late to get home from still counts toward extra time" {
+  var problem = morning_calls([(450, 720)])
+  problem.stops.push(Stop { ..call([(450, 720)]), is_required: false })
+  round = plan(problem, Options { seed: each(0..8) })
+  expect order_of(round) == first_stops(17) and round.reward == 85 and round.finishes == 290
+  insertion = Insertion { position: 17, extra_time: 230, overrun: 40 }
+  expect round.omitted == [Omission { stop: 17, detour: 10, insertion }]
+}
+
+test "a stop that a shortcut brings within reach isn't too far away" {
+  travel = Travel.of([[0, 10, 999], [10, 0, 10], [10, 10, 0]])
+  optional = Stop { ..always_open(), is_required: false }
+  stops =
+    [Stop { ..always_open(), place: 2 }, optional] + List.filled(15, Stop { ..optional, place: 0 })
+
+  round = plan(Problem { stops, travel, allowance: 480 })
+  expect round.visits.size == 17 and round.reward == 85 and round.finishes == 200
+
+  days = days_of(2, 480)
+  trip = plan_trip(TripProblem { stops, travel, days })
+  expect trip.reward == 85
+  expect trip.days.sum(day => day.finishes) - days.sum(day => day.departure) == 200
+}
