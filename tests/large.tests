@@ -1,0 +1,62 @@
+// Draws problems for the search, and checks what it promises however few the attempts.
+
+import random
+import rounds { NoTrip, Options, Travel, TripProblem, Window, plan_trip }
+import ../planner/model
+import ../planner/samples
+import ../planner/trip_model { check, day_alone, odd_problem }
+
+// Shortens each journey to the quickest way through any other places.
+fn with_quickest_ways(problem: TripProblem) -> TripProblem {
+  var rows = problem.travel.rows.map(row => row.map(time => Int(time)))
+  for via in 0..rows.size {
+    for from in 0..rows.size {
+      for to in 0..rows.size {
+        rows[from][to] = min(rows[from][to], rows[from][via] + rows[via][to])
+      }
+    }
+  }
+
+  TripProblem { ..problem, travel: Travel.of(rows) }
+}
+
+fn can_be_used_alone(problem: TripProblem, stop: Size, window: Window) -> Bool {
+  var alone = TripProblem { ..problem, stops: [problem.stops[stop]] }
+  alone.stops[0].hours = [window]
+  any day in 0..problem.days.size { model.outcome(day_alone(alone, day), [0]) is not none }
+}
+
+fn visits_in(problem: TripProblem, options: Options) -> List<List<rounds.Visit>>? {
+  trip = plan_trip(problem, options) catch NoTrip(_) { return none }
+  check(problem, trip)
+  trip.days.map(day => day.visits)
+}
+
+// A trip of one day is planned as a round, so this covers both.
+test "a window that couldn't be used even for a day's only visit never changes the visits" (
+  seed: Int,
+) {
+  day_count = each(1, 3)
+  var problem = with_quickest_ways(
+    each(odd_problem(seed, 8, day_count), samples.town_trip(seed, 12, day_count, 3000, true))
+  )
+
+  var rng = random.new(seed)
+  for edit stop in problem.stops { stop.is_required = rng.chance(0.3) }
+
+  var cluttered = copy problem
+  for index, edit stop in cluttered.stops {
+    for day in problem.days {
+      for _ in 0..6 {
+        opens = day.departure + rng.below(day.allowance + 1)
+        window = Window { opens, closes: opens + stop.visit_length + rng.below(day.allowance / 4) }
+        if not can_be_used_alone(problem, index, window) { stop.hours.push(window) }
+      }
+    }
+
+    rng.shuffle(edit stop.hours)
+  }
+
+  options = each(Options { exact_up_to: 8, attempts: 20 }, Options { exact_up_to: 0, attempts: 20 })
+  expect visits_in(cluttered, options) == visits_in(problem, options)
+}
