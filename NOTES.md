@@ -28,6 +28,10 @@ Of leaving late, in a round or a trip:
 15. Leaving late never changes which stops I visit, on which day, in what order, or when I finish.
 16. I never set out before my departure.
 
+Of what plainly fits, however many stops there are:
+
+17. Where travel times are those of the quickest ways, a window that couldn't be used on any day, even with its stop as the only visit, never changes my visits. That counts the journeys there and on to the finish.
+
 ## Other rules
 These hold for a round, and for each day of a trip:
 - It says when it sets out. That's its departure, unless I ask to leave late.
@@ -42,7 +46,8 @@ These hold for a round, and for each day of a trip:
 - A round with no visits is valid. It still travels from the start to the finish.
 - Going from a place to itself takes the time on the table's diagonal, which needn't be 0.
 - Windows that touch or overlap aren't joined: a visit has to lie within one of them.
-- A window that no visit could use within the allowance, such as a later day's, never changes the round. It still counts toward an omitted stop's extra time.
+- A window with no room for a visit between the departure and the end of the allowance never changes the visits, whatever the travel times. In a trip, that's one with no such room on any day.
+- A window that can't be used, in that way or as in rule 17, still counts toward an omitted stop's extra time.
 - An omitted stop's extra time is how much later the round would end with the other visits kept in order.
 - A window that closes before it opens is refused. For one that runs past midnight, keep counting, as in 1320 to 1560.
 
@@ -51,7 +56,6 @@ These hold for a trip:
 - Unused allowance doesn't carry over, and each day leaves from its own start, wherever the previous one ended.
 - If any day can't reach its finish in time, there's no trip.
 - Of trips that earn the same, the one with the least time out is preferred: the sum of each day's finishing time minus its departure.
-- A window that no day could use never changes the visits. That's one with no room for a visit between any day's departure and the end of its allowance.
 - In a small case, of days that suit the stops equally well, the later ones are left free.
 - An omitted stop's best insertion has the least overrun, then the least extra time, then the earliest day. One that would end its day after the next day's departure doesn't count.
 - A trip of one day gives the same round as planning that day alone.

@@ -3,6 +3,7 @@
 part proofs/hours
 
 import ./problem { Problem, Stop, Time, Window }
+import ./reach { Reach }
 import ./round { Round }
 import ./rules
 
@@ -37,21 +38,24 @@ fn with_tidy_hours(stop: Stop) -> Stop {
   Stop { ..stop, hours }
 }
 
-// Keeps just the windows in which a visit could be made between the departure and the deadline.
+// Drops the windows in which no visit could be made, given the way there and on to the finish.
 pub fn during_round(problem: Problem) -> Problem {
   proved require rules.is_ready(problem)
   claim rules.is_ready(result) and is_narrowed(problem, result)
-  claim keeps_usable_windows(problem, result)
+  claim every order: List<Size> { rules.fits(result, order) == rules.fits(problem, order) }
   claim never panics
 
-  stops = problem.stops.map(stop => Stop {
-    ..stop,
-    hours: stop.hours.filter(window => is_during_round(problem, stop, window)),
+  least = Reach.of(problem)
+  stops = List.filled_by(problem.stops.size, index => {
+    stop = problem.stops[index]
+    hours = stop.hours.filter(window => {
+      reach.has_room(problem, stop, window, least.there[index], least.onward[index])
+    })
+
+    Stop { ..stop, hours }
   })
 
-  Problem { ..problem, stops }
-}
-
-fn is_during_round(problem: Problem, stop: Stop, window: Window) -> Bool {
-  max(window.opens, problem.departure) + stop.visit_length <= min(window.closes, problem.deadline())
+  narrowed = Problem { ..problem, stops }
+  proof same_orders_fit(problem, narrowed, least)
+  narrowed
 }

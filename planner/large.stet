@@ -21,13 +21,11 @@ pub fn good_order(
   claim if result is some(order) { rules.is_feasible(problem, order) }
   claim never panics
 
-  // `gather` lifts the allowance, so with later windows it would put awkward stops off to another
-  // day.
+  // `gather` lifts the allowance, so with later windows it would put awkward stops off until it's
+  // too late.
   narrowed = hours.during_round(problem)
   first = try first_route(narrowed, exact_up_to, attempts, seed)
-  order = search.improve(narrowed, first, attempts, seed, _ => false).order
-  proof hours.stays_feasible(problem, narrowed, order)
-  order
+  search.improve(narrowed, first, attempts, seed, _ => false).order
 }
 
 // Any route that has every required stop.

@@ -100,7 +100,7 @@ internal fn Route.of(problem: Problem, take order: List<Size>) -> Route? {
 }
 
 // The latest that a visit can begin, given that it can be over by `leave_by`.
-fn latest_begin(stop: Stop, leave_by: Int) -> Int {
+internal fn latest_begin(stop: Stop, leave_by: Int) -> Int {
   proved require rules.has_tidy_hours(stop)
   proved require any window in stop.hours { window.opens + stop.visit_length <= leave_by }
   claim every arrival: Int {

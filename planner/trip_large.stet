@@ -47,9 +47,7 @@ fn search_day(today: Problem) -> SearchDay {
 
   claim never panics
 
-  narrowed = hours.during_round(today)
-  proof hours.same_orders_fit(today, narrowed)
-  SearchDay { problem: narrowed }
+  SearchDay { problem: hours.during_round(today) }
 }
 
 // Any orders that fit, and have every required stop between them.

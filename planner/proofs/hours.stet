@@ -14,13 +14,6 @@ spec fn is_stop_narrowed(stop: Stop, narrowed: Stop) -> Bool {
     and every window in narrowed.hours { stop.hours.has(window) }
 }
 
-pub proof fn stays_feasible(problem: Problem, narrowed: Problem, order: [Size]) {
-  require is_narrowed(problem, narrowed), rules.is_feasible(narrowed, order)
-  claim rules.is_feasible(problem, order)
-
-  narrowing_never_saves_time(problem, narrowed, order)
-}
-
 proof fn narrowing_never_saves_time(problem: Problem, narrowed: Problem, order: [Size]) {
   require is_narrowed(problem, narrowed)
   claim if rules.after_order(narrowed, order) is some(late) {
@@ -34,34 +27,41 @@ proof fn narrowing_never_saves_time(problem: Problem, narrowed: Problem, order: 
   }
 }
 
-pub spec fn keeps_usable_windows(problem: Problem, narrowed: Problem) -> Bool {
-  narrowed.stops.size == problem.stops.size and every index, stop in problem.stops {
+spec fn keeps_usable_windows(problem: Problem, narrowed: Problem, least: Reach) -> Bool {
+  least.is_for(problem) and is_narrowed(problem, narrowed) and every index, stop in problem.stops {
     every window in stop.hours {
-      if max(window.opens, problem.departure) + stop.visit_length
-          <= min(window.closes, problem.deadline()) {
+      if reach.has_room(problem, stop, window, least.there[index], least.onward[index]) {
         narrowed.stops[index].hours.has(window)
       }
     }
   }
 }
 
-pub proof fn same_orders_fit(problem: Problem, narrowed: Problem) {
-  require is_narrowed(problem, narrowed), keeps_usable_windows(problem, narrowed)
+proof fn same_orders_fit(problem: Problem, narrowed: Problem, least: Reach) {
+  require keeps_usable_windows(problem, narrowed, least)
   claim every order: List<Size> { rules.fits(narrowed, order) == rules.fits(problem, order) } by {
     narrowing_never_saves_time(problem, narrowed, order)
-    narrowing_delays_no_visit_in_time(problem, narrowed, order)
+    if rules.fits(problem, order) {
+      narrowing_delays_no_visit(problem, narrowed, least, order, order.size)
+    }
   }
 }
 
-proof fn narrowing_delays_no_visit_in_time(problem: Problem, narrowed: Problem, order: [Size]) {
-  require is_narrowed(problem, narrowed), keeps_usable_windows(problem, narrowed)
-  claim if rules.after_order(problem, order) is some(last) and last.time <= problem.deadline() {
-    rules.after_order(narrowed, order) == last
-  }
+proof fn narrowing_delays_no_visit(
+  problem: Problem,
+  narrowed: Problem,
+  least: Reach,
+  order: [Size],
+  done: Int,
+) {
+  require keeps_usable_windows(problem, narrowed, least)
+  require rules.fits(problem, order), 0 <= done <= order.size
+  claim rules.after_order(narrowed, order[..done]) == rules.after_order(problem, order[..done])
 
-  if order.size > 0 {
-    rules.no_visit_ends_before_departure(problem, order[..order.size - 1])
-    narrowing_delays_no_visit_in_time(problem, narrowed, order[..order.size - 1])
+  if done > 0 {
+    reach.bounds_every_visit(least, problem, order, done - 1)
+    narrowing_delays_no_visit(problem, narrowed, least, order, done - 1)
+    prove order[..done][..done - 1] == order[..done - 1]
   }
 }
 

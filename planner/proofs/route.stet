@@ -37,7 +37,7 @@ spec fn leaves_time(stop: Stop, into: Leg, onward: Leg) -> Bool {
   can_end_by(stop, into.latest_arrival, onward.latest_arrival - (onward.arrives - onward.from.time))
 }
 
-spec fn can_end_by(stop: Stop, arrival: Int, leave_by: Int) -> Bool {
+internal spec fn can_end_by(stop: Stop, arrival: Int, leave_by: Int) -> Bool {
   opaque
 
   any window in stop.hours {
