@@ -1,6 +1,6 @@
 // Worked examples with too many stops to solve exactly, written as a caller would.
 
-import rounds { Day, Insertion, Omission, Options, Problem, Round, Stop, Time, Travel }
+import rounds { Day, Insertion, NoRound, Omission, Options, Problem, Round, Stop, Time, Travel }
 import rounds { TripProblem, Window, max_time, plan, plan_trip }
 
 fn two_places(apart: Int) -> Travel { Travel.of([[0, apart], [apart, 0]]) }
@@ -65,4 +65,27 @@ test "a stop that a shortcut brings within reach isn't too far away" {
   trip = plan_trip(TripProblem { stops, travel, days })
   expect trip.reward == 85
   expect trip.days.sum(day => day.finishes) - days.sum(day => day.departure) == 200
+}
+
+// Stop i closes at 10i + `first_closes`.
+fn closing_in_turn(count: Size, first_closes: Int) -> Problem {
+  stops = List.filled_by(count, i => call([(0, 10 * i + first_closes)]))
+  Problem { stops, travel: two_places(10), allowance: 1440 }
+}
+
+test "sixty stops that fit in order of closing get a round" {
+  var problem = closing_in_turn(60, 50)
+  if each(false, true) { problem.stops.reverse() }
+  round = plan(problem, Options { seed: each(0..8), attempts: each(0, 10_000) })
+  expect round.reward == 300 and round.finishes == 620
+}
+
+test "stops with no time to spare get a round in order of closing, and none with a minute less" {
+  options = Options { seed: each(0..8) }
+  var problem = closing_in_turn(22, 20)
+  round = plan(problem, options)
+  expect order_of(round) == first_stops(22) and round.reward == 110 and round.finishes == 240
+
+  problem.stops[21].hours[0].closes = 229
+  expect plan(problem, options) fails NoRound.not_found
 }
