@@ -104,6 +104,15 @@ pub fn plan(problem: Problem, options: Options = Options {}) -> Round fails Inva
     }
   }
 
+  // A problem of any size gets a round if its required stops fit in order of closing.
+  claim every order: List<Size> {
+    if rules.is_valid(problem)
+        and rules.is_closing_order(problem, order)
+        and rules.fits(problem, order) {
+      succeeds
+    }
+  }
+
   proof rules.every_round_has_a_feasible_order(problem)
   problems.validate(problem)
   prove rules.is_valid(problem)  // Everything below relies on this.

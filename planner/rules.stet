@@ -48,6 +48,27 @@ pub spec fn is_impossible(problem: Problem) -> Bool {
   every order: List<Size> { not is_feasible(problem, order) }
 }
 
+// Rule 18: whether the order has just the required stops, by closing time and then by index. Each
+// has one closing time, as a stop with one window does, or one that's always open.
+pub spec fn is_closing_order(problem: Problem, order: [Size]) -> Bool {
+  has_required_stops(problem, order)
+    and (every index in order {
+      problem.stops.get(index) is some(stop)
+        and stop.is_required
+        and every window in stop.hours { window.closes == closing(problem, index) }
+    })
+    and every j in 0..order.size {
+      every i in 0..j {
+        (closing(problem, order[i]), order[i]) < (closing(problem, order[j]), order[j])
+      }
+    }
+}
+
+pub spec fn closing(problem: Problem, index: Size) -> Time {
+  stop = problem.stops.get(index) else return 0
+  stop.hours.first()?.closes else 0
+}
+
 // Whether an order keeps the opening hours and the allowance.
 pub spec fn fits(problem: Problem, order: [Size]) -> Bool {
   finish_time(problem, order) is some(time) and time <= problem.departure + problem.allowance

@@ -1,7 +1,7 @@
 // Draws problems for the search, and checks what it promises however few the attempts.
 
 import random
-import rounds { NoTrip, Options, Travel, TripProblem, Window, plan_trip }
+import rounds { Day, NoTrip, Options, Stop, Travel, TripProblem, Window, plan_trip }
 import ../planner/model
 import ../planner/samples
 import ../planner/trip_model { check, day_alone, odd_problem }
@@ -59,4 +59,37 @@ test "a window that couldn't be used even for a day's only visit never changes t
 
   options = each(Options { exact_up_to: 8, attempts: 20 }, Options { exact_up_to: 0, attempts: 20 })
   expect visits_in(cluttered, options) == visits_in(problem, options)
+}
+
+fn few_attempts(seed: Int) -> Options { Options { attempts: each(0, 30), seed } }
+
+// Required stops that each close soon after a timetable leaves them. It has 25 visits on each of
+// its days, and ends each just in time.
+fn closing_soon_after(seed: Int, day_count: Size, leeway: Int) -> TripProblem {
+  var town = samples.town(seed, 25 * day_count, 1, false), days = List<Day>()
+  for day in 0..day_count {
+    departure = 100_000 * day
+    var clock = departure, place: Size = 0
+    for edit stop in town.stops[25 * day..25 * (day + 1)] {
+      clock += town.travel.time(place, stop.place) + stop.visit_length
+      stop = Stop { ..samples.open_between(stop, 0, clock + leeway), is_required: true }
+      place = stop.place
+    }
+
+    days.push(Day { departure, allowance: clock + town.travel.time(place, 0) - departure })
+  }
+
+  TripProblem { stops: town.stops, travel: town.travel, days }
+}
+
+test "required stops that fit in order of closing are planned, over one day or several" (
+  seed: Int,
+) {
+  var problem = closing_soon_after(seed, each(1, 3), each(0, 15)), rng = random.new(seed)
+  if each(false, true) {
+    problem.stops.extend(List.filled_by(5, place => samples.shop(place)))
+  }
+
+  rng.shuffle(edit problem.stops)
+  check(problem, plan_trip(problem, few_attempts(seed)))
 }
