@@ -31,6 +31,7 @@ Of leaving late, in a round or a trip:
 Of what plainly fits, however many stops there are:
 
 17. Where travel times are those of the quickest ways, a window that couldn't be used on any day, even with its stop as the only visit, never changes my visits. That counts the journeys there and on to the finish.
+18. If my required stops each have one window or are always open, and fit when visited in order of closing, with ties in my list's order, I get a round, whatever the options.
 
 ## Other rules
 These hold for a round, and for each day of a trip:

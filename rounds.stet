@@ -118,6 +118,7 @@ pub fn plan(problem: Problem, options: Options = Options {}) -> Round fails Inva
   prove rules.is_valid(problem)  // Everything below relies on this.
   tidy = hours.tidied(problem)
   proof hours.orders_fare_alike(problem, tidy)
+  proof hours.closing_order_stays(problem, tidy)
 
   is_exact = problem.stops.size <= options.exact_up_to
   order = if is_exact {

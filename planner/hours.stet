@@ -16,7 +16,7 @@ pub fn tidied(problem: Problem) -> Problem {
   Problem { ..problem, stops: problem.stops.map(with_tidy_hours) }
 }
 
-// Drops any window that's too short for a visit, or lies within an earlier one.
+// Drops any window that's too short for a visit, or lies within another.
 fn with_tidy_hours(stop: Stop) -> Stop {
   claim rules.has_tidy_hours(result)
   claim is_stop_narrowed(stop, result) and loses_no_visit(stop, result)
@@ -24,7 +24,7 @@ fn with_tidy_hours(stop: Stop) -> Stop {
 
   roomy = stop.hours
     .filter(window => window.opens + stop.visit_length <= window.closes)
-    .sorted_by(window => window.opens)
+    .sorted_by(window => (window.opens, -window.closes))
 
   var hours = List<Window>()
   for done, window in roomy {

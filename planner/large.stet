@@ -2,6 +2,7 @@
 
 part proofs/large
 
+import ./closing
 import ./exact
 import ./hours
 import ./problem { Problem, Stop, Travel, max_time }
@@ -19,11 +20,16 @@ pub fn good_order(
 ) -> List<Size>? {
   proved require rules.is_ready(problem)
   claim if result is some(order) { rules.is_feasible(problem, order) }
+  claim every order: List<Size> {
+    if rules.is_closing_order(problem, order) and rules.fits(problem, order) { result is not none }
+  }
+
   claim never panics
 
   // `gather` lifts the allowance, so with later windows it would put awkward stops off until it's
   // too late.
   narrowed = hours.during_round(problem)
+  proof hours.closing_order_stays(problem, narrowed)
   first = try first_route(narrowed, exact_up_to, attempts, seed)
   search.improve(narrowed, first, attempts, seed, _ => false).order
 }
@@ -32,6 +38,10 @@ pub fn good_order(
 fn first_route(problem: Problem, exact_up_to: StopCount, attempts: Size, seed: Int) -> Route? {
   proved require rules.is_ready(problem)
   claim if result is some(route) { route.is_feasible(problem) }
+  claim every order: List<Size> {
+    if rules.is_closing_order(problem, order) and rules.fits(problem, order) { result is not none }
+  }
+
   claim never panics
 
   required = problem.stops_where(stop => stop.is_required)
@@ -49,6 +59,8 @@ fn first_route(problem: Problem, exact_up_to: StopCount, attempts: Size, seed: I
       proof picked_stops_are_feasible(problem, alone, required, picks, picked)
       picked
     }
+    // This comes second, as what `gather` finds is usually quicker, and so a better start.
+    none if closing.route(problem) is some(route) => return route
     none if required.size == problem.stops.size => return none
     // The way through an optional stop may be quicker than the direct one.
     none => {

@@ -3,6 +3,7 @@
 
 part proofs/trip_large
 
+import ./closing
 import ./hours
 import ./itinerary { Itinerary, SearchDay }
 import ./large { items_at }
@@ -32,9 +33,16 @@ pub fn good_orders(
   }
 
   orders = try first_orders(problem, exact_up_to, attempts, seed)
-  days = List.filled_by(problem.days.size, day => search_day(problem.on(day)))
+  days = search_days(problem)
   first = Itinerary.of(days, orders) else panic("the orders of the required stops didn't fit")
   trip_search.improve(days, first, attempts, seed, _ => false).orders()
+}
+
+fn search_days(problem: TripProblem) -> List<SearchDay> {
+  proved require trip_rules.is_ready(problem)
+  claim never panics
+
+  List.filled_by(problem.days.size, day => search_day(problem.on(day)))
 }
 
 // The search only sees the windows that a day could use, so no other can change what it finds.
@@ -76,6 +84,7 @@ fn first_orders(
       proof picked_stops_are_feasible(problem, alone, required, picks, picked)
       picked
     }
+    none if closing.itinerary(search_days(problem)) is some(in_order) => in_order.orders()
     none if required.size == problem.stops.size => none
     // The way through an optional stop may be quicker than the direct one.
     none => {

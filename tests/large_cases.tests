@@ -80,6 +80,13 @@ test "sixty stops that fit in order of closing get a round" {
   expect round.reward == 300 and round.finishes == 620
 }
 
+test "the order of closing goes by the first window, if there's a later one that few could use" {
+  var problem = morning_calls([(410, 720)])
+  problem.stops.reverse()
+  round = plan(problem, Options { attempts: each(0, 10_000) })
+  expect round.reward == 85 and round.finishes == 290
+}
+
 test "stops with no time to spare get a round in order of closing, and none with a minute less" {
   options = Options { seed: each(0..8) }
   var problem = closing_in_turn(22, 20)

@@ -65,6 +65,17 @@ proof fn narrowing_delays_no_visit(
   }
 }
 
+pub proof fn closing_order_stays(problem: Problem, narrowed: Problem) {
+  require is_narrowed(problem, narrowed)
+  claim every order: List<Size> {
+    if rules.is_closing_order(problem, order) and rules.fits(narrowed, order) {
+      rules.is_closing_order(narrowed, order)
+    }
+  } by {
+    rules.visited_stops_have_hours(narrowed, order)
+  }
+}
+
 // Whether `tidy` is the same problem, with hours that allow just the same visits.
 pub spec fn is_equivalent(problem: Problem, tidy: Problem) -> Bool {
   is_narrowed(problem, tidy)

@@ -118,3 +118,13 @@ pub proof fn no_visit_ends_before_departure(problem: Problem, order: [Size]) {
     no_visit_ends_before_departure(problem, order[..order.size - 1])
   }
 }
+
+pub proof fn visited_stops_have_hours(problem: Problem, order: [Size]) {
+  claim if after_order(problem, order) is not none {
+    every index in order {
+      problem.stops.get(index) is some(stop) and stop.hours.size > 0
+    }
+  }
+
+  if order.size > 0 { visited_stops_have_hours(problem, order[..order.size - 1]) }
+}
