@@ -1,7 +1,7 @@
 // Worked examples with too many stops to solve exactly, written as a caller would.
 
 import rounds { Day, Insertion, NoRound, Omission, Options, Problem, Round, Stop, Time, Travel }
-import rounds { TripProblem, Window, max_time, plan, plan_trip }
+import rounds { Trip, TripProblem, Window, max_time, plan, plan_trip }
 
 fn two_places(apart: Int) -> Travel { Travel.of([[0, apart], [apart, 0]]) }
 
@@ -18,6 +18,14 @@ fn days_of(count: Size, allowance: Time) -> List<Day> {
 }
 
 fn order_of(round: Round) -> List<Size> { round.visits.map(visit => visit.stop) }
+
+fn stops_by_day(trip: Trip) -> List<List<Size>> {
+  trip.days.map(day => day.visits.map(visit => visit.stop))
+}
+
+fn time_out(trip: Trip, days: [Day]) -> Int {
+  trip.days.sum(day => day.finishes) - days.sum(day => day.departure)
+}
 
 fn first_stops(count: Size) -> List<Size> { List.filled_by(count, stop => Size(stop)) }
 
@@ -63,8 +71,7 @@ test "a stop that a shortcut brings within reach isn't too far away" {
 
   days = days_of(2, 480)
   trip = plan_trip(TripProblem { stops, travel, days })
-  expect trip.reward == 85
-  expect trip.days.sum(day => day.finishes) - days.sum(day => day.departure) == 200
+  expect trip.reward == 85 and time_out(trip, days) == 200
 }
 
 // Stop i closes at 10i + `first_closes`.
@@ -95,4 +102,20 @@ test "stops with no time to spare get a round in order of closing, and none with
 
   problem.stops[21].hours[0].closes = 229
   expect plan(problem, options) fails NoRound.not_found
+}
+
+test "free days don't lose a trip, or any of its stops" {
+  is_required = each(true, false)
+  stops = List.filled_by(18, index => {
+    t = 2880 * (index / 2)
+    spells = [(t + 540, t + 600), (t + 2340, t + 2400)]
+    Stop { ..call(spells[..2 - index % 2]), visit_length: 60, is_required }
+  })
+
+  problem = TripProblem { stops, travel: two_places(20), days: days_of(60, 540) }
+  trip = plan_trip(problem, Options { seed: each(0..8) })
+  expect trip.reward == 90
+  for j in 0..9 {
+    expect stops_by_day(trip)[2 * j..2 * j + 2] == [[2 * j + 1], [2 * j]]
+  }
 }
