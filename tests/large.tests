@@ -93,3 +93,27 @@ test "required stops that fit in order of closing are planned, over one day or s
   rng.shuffle(edit problem.stops)
   check(problem, plan_trip(problem, few_attempts(seed)))
 }
+
+// Each stop has an hour's appointment on a day of its own. Every second one could take its
+// neighbor's instead, which is earlier in the day and so takes less time out.
+fn scattered_appointments(seed: Int, day_count: Size) -> TripProblem {
+  var rng = random.new(seed), stops = List<Stop>()
+  days = List.filled_by(day_count, day => Day { departure: 1440 * day, allowance: 600 })
+  for index, day in rng.sample(days, 18) {
+    opens = day.departure + rng.between(30, 90) + 400 * (index % 2)
+    var stop = Stop { place: rng.between(1, 3), reward: rng.between(4, 6), visit_length: 60 }
+    stop = samples.open_between(stop, opens, opens + 60)
+    if index % 2 == 1 { stop.hours.extend(stops[index - 1].hours) }
+    stops.push(stop)
+  }
+
+  samples.street_trip(stops, days)
+}
+
+test "every stop that has a day of its own is visited, however many days are free" {
+  seed = each(0..5)
+  problem = scattered_appointments(seed, each(18, 60, 365))
+  trip = plan_trip(problem, Options { attempts: 300, seed })
+  check(problem, trip)
+  expect trip.omitted.is_empty()
+}
