@@ -18,6 +18,12 @@ internal fn SearchDay.lateness(self, finishes: Int) -> Int {
   if @due is some(due) { max(finishes - due, 0) } else { 0 }
 }
 
+internal fn SearchDay.is_open(self, stop: Size) -> Bool {
+  proved require stop < @problem.stops.size
+
+  not @problem.stops[stop].hours.is_empty()
+}
+
 internal type Itinerary { pub readonly routes: List<Route>, day_of: List<Size?> }
   claim are_assigned(@routes, @day_of)
 

@@ -149,7 +149,7 @@ fn TripSearch.vary(edit self, current: Itinerary) -> Itinerary? {
   dropped = visited.filter(stop => not next.has(stop))
   if not @restore_required(edit next) { return none }
   candidates = @base.candidates(focus, dropped, omitted)
-  @refill(current, edit next, candidates)
+  @refill(current, edit next, dropped, candidates)
   next
 }
 
@@ -178,14 +178,20 @@ fn TripSearch.restore_required(edit self, edit itinerary: Itinerary) -> Bool {
 }
 
 // Fills and tightens the days on which `next` differs from `current`, and fills a few others.
-fn TripSearch.refill(edit self, current: Itinerary, edit next: Itinerary, candidates: [Candidate]) {
+fn TripSearch.refill(
+  edit self,
+  current: Itinerary,
+  edit next: Itinerary,
+  dropped: [Size],
+  candidates: [Candidate],
+) {
   proved require current.is_for(@days), next.is_feasible(@days)
+  proved require rules.are_stops(@base.problem, dropped)
   proved require every candidate in candidates { candidate.stop < @base.problem.stops.size }
   claim next.is_feasible(@days)
   claim never panics
 
-  var among = @every_day.filter(day => next.routes[day].order != current.routes[day].order)
-  for day in @base.rng.sample(@every_day, other_day_count) { among.push_unique(day) }
+  among = @days_to_refill(current, next, dropped)
   trip_moves.fill(@days, edit next, candidates, among)
 
   var has_saved_time = false
@@ -195,6 +201,34 @@ fn TripSearch.refill(edit self, current: Itinerary, edit next: Itinerary, candid
   }
 
   if has_saved_time { trip_moves.fill(@days, edit next, candidates, among) }
+}
+
+// The days that have changed, and a few others at random. Those seldom suit a stop that's open on
+// few days of many, so a dropped stop that's closed on them all gets one more, on which it's open.
+fn TripSearch.days_to_refill(
+  edit self,
+  current: Itinerary,
+  next: Itinerary,
+  dropped: [Size],
+) -> List<Size> {
+  proved require current.is_for(@days), next.is_for(@days), rules.are_stops(@base.problem, dropped)
+  claim every day in result { day < @days.size }
+  claim never panics
+
+  var among = @every_day.filter(day => next.routes[day].order != current.routes[day].order)
+  others = @base.rng.sample(@every_day, other_day_count)
+  for day in others { among.push_unique(day) }
+
+  stranded = dropped.filter(stop => {
+    not next.has(stop) and not others.any(day => @days[day].is_open(stop))
+  })
+
+  if @base.rng.choice(stranded) is some(stop) {
+    open = @every_day.filter(day => @days[day].is_open(stop) and not among.has(day))
+    if @base.rng.choice(open) is some(day) { among.push(day) }
+  }
+
+  among
 }
 
 // Picks a stop, and brings it in, moves it, or drops it along with some others. Returns that stop,
@@ -344,7 +378,10 @@ fn TripSearch.accepts(edit self, current: Itinerary, next: Itinerary, elapsed: F
 
   before = Totals.of(@days, current)
   after = Totals.of(@days, next)
-  time_per_stop = F64(before.time_out + 1) / F64(before.visit_count + @days.size)
+
+  // If free days counted here, each would make time seem dearer, until no visit was worth its time.
+  busy_days = current.routes.count(route => not route.order.is_empty())
+  time_per_stop = F64(before.time_out + 1) / F64(before.visit_count + max(busy_days, 1))
   saved = time_out_weight * F64(before.time_out - after.time_out)
     + lateness_weight * F64(before.lateness - after.lateness)
 
