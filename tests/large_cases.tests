@@ -1,6 +1,8 @@
 // Worked examples with too many stops to solve exactly, written as a caller would.
 
-import rounds { Day, Insertion, NoRound, Omission, Options, Problem, Round, Stop, Time, Travel }
+import rounds {
+  Day, Insertion, NoRound, NoTrip, Omission, Options, Problem, Round, Stop, Time, Travel,
+}
 import rounds { Trip, TripProblem, Window, max_time, plan, plan_trip }
 
 fn two_places(apart: Int) -> Travel { Travel.of([[0, apart], [apart, 0]]) }
@@ -102,6 +104,31 @@ test "stops with no time to spare get a round in order of closing, and none with
 
   problem.stops[21].hours[0].closes = 229
   expect plan(problem, options) fails NoRound.not_found
+}
+
+// One of these takes 445 of a day's 480, and two would take 490.
+fn distant_calls(day_count: Size) -> TripProblem {
+  stops = List.filled(17, Stop { ..always_open(), visit_length: 45 })
+  TripProblem { stops, travel: two_places(200), days: days_of(day_count, 480) }
+}
+
+test "distant stops get a day each, though two would nearly fit in one" {
+  problem = distant_calls(each(17, 30))
+  trip = plan_trip(problem, Options { seed: each(0..8) })
+  expect trip.days.all(day => day.visits.size <= 1)
+  expect trip.reward == 85 and time_out(trip, problem.days) == 7565
+}
+
+test "the one long day is kept for the distant stop that needs it, with no attempts" {
+  var problem = distant_calls(17)
+  problem.stops[16].visit_length = 80
+  for edit day in problem.days[1..] { day.allowance = 450 }
+  trip = plan_trip(problem, Options { attempts: 0 })
+  expect stops_by_day(trip)[0] == [16] and trip.reward == 85
+}
+
+test "distant stops get no trip with a day too few" {
+  expect plan_trip(distant_calls(16), Options { seed: each(0..8) }) fails NoTrip.not_found
 }
 
 test "free days don't lose a trip, or any of its stops" {
