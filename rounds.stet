@@ -201,6 +201,11 @@ pub fn plan_trip(problem: TripProblem, options: Options = Options {}) -> Trip
     }
   }
 
+  // A problem of any size gets a trip if each required stop can have a day to itself.
+  claim every orders: List<List<Size>> {
+    if trip_rules.is_valid(problem) and trip_rules.give_a_day_each(problem, orders) { succeeds }
+  }
+
   proof trip_rules.every_trip_has_feasible_orders(problem)
   trip_problem.validate(problem)
   prove trip_rules.is_valid(problem)  // Everything below relies on this.

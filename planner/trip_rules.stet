@@ -55,6 +55,13 @@ pub spec fn is_feasible(problem: TripProblem, orders: [List<Size>]) -> Bool {
     and has_required_stops(problem, orders)
 }
 
+// Rule 19: whether a trip could take these orders, in which a day has one required stop or no visits.
+pub spec fn give_a_day_each(problem: TripProblem, orders: [List<Size>]) -> Bool {
+  is_feasible(problem, orders) and every order in orders {
+    order.size <= 1 and every stop in order { problem.stops.get(stop)?.is_required == true }
+  }
+}
+
 // Rule 13: no orders earn more than these, and none that earn as much take less time out.
 pub spec fn are_unbeaten(problem: TripProblem, orders: [List<Size>]) -> Bool {
   every others: List<List<Size>> {

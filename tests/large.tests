@@ -117,3 +117,74 @@ test "every stop that has a day of its own is visited, however many days are fre
   check(problem, trip)
   expect trip.omitted.is_empty()
 }
+
+// Whether the required stops from this one on can each have one of the `free` days to itself, and
+// leave only days that reach their finishes with no visits.
+fn can_have_a_day_each(problem: TripProblem, stop: Size, free: [Size]) -> Bool {
+  if stop == problem.stops.size {
+    return free.all(day => model.outcome(day_alone(problem, day), []) is not none)
+  }
+
+  if not problem.stops[stop].is_required { return can_have_a_day_each(problem, stop + 1, free) }
+  free.any(day => {
+    model.outcome(day_alone(problem, day), [stop]) is not none
+      and can_have_a_day_each(problem, stop + 1, free.filter(other => other != day))
+  })
+}
+
+test "an odd trip is planned whenever each required stop can have a day to itself" {
+  var possible = 0
+  for seed in 0..3000 {
+    day_count = 1 + seed % 7
+    var problem = odd_problem(seed, 6, day_count), rng = random.new(seed)
+    for edit stop in problem.stops { stop.is_required = rng.chance(0.6) }
+    for edit day in problem.days { day.allowance = rng.between(5, day.allowance) }
+    if not can_have_a_day_each(problem, 0, List.filled_by(day_count, day => Size(day))) { continue }
+    check(problem, plan_trip(problem, Options { exact_up_to: 0, attempts: 0 }))
+    possible += 1
+  }
+
+  expect possible >= 100
+}
+
+// Forty required stops within 190 of home, so a day has room for one to three of them.
+fn distant_stops(seed: Int, day_count: Size) -> TripProblem {
+  var rng = random.new(seed), points: List<(Int, Int)> = [(0, 0)]
+  while points.size <= 40 {
+    (x, y) = (rng.between(-190, 190), rng.between(-190, 190))
+    if x * x + y * y <= 190 * 190 { points.push((x, y)) }
+  }
+
+  travel = Travel.measured(points.size, (from, to) => {
+    ((points[from].0 - points[to].0).pow(2) + (points[from].1 - points[to].1).pow(2)).isqrt()
+  })
+
+  stops = List.filled_by(40, index => Stop {
+    place: index + 1,
+    reward: 5,
+    visit_length: rng.between(30, 90),
+    is_required: true,
+  })
+
+  days = List.filled_by(day_count, day => Day { departure: 1440 * day + 480, allowance: 480 })
+  TripProblem { stops, travel, days }
+}
+
+test "distant stops are planned when there are days to spare, though too few for one each" (
+  seed: Int,
+) {
+  problem = distant_stops(seed, 30)
+  check(problem, plan_trip(problem, few_attempts(seed)))
+}
+
+test "distant stops are planned with one day more than they take when they're optional" {
+  seed = each(0..10)
+  options = Options { attempts: 100, seed }
+  var optional = distant_stops(seed, 40)
+  for edit stop in optional.stops { stop.is_required = false }
+  trip = plan_trip(optional, options)
+  expect trip.omitted.is_empty()
+
+  problem = distant_stops(seed, trip.days.count(day => not day.visits.is_empty()) + 1)
+  check(problem, plan_trip(problem, options))
+}
