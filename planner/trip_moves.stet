@@ -9,7 +9,7 @@ import ./rules
 const lateness_surcharge = 3
 
 // A slot on one of the days. Its cost is its delay, with any surcharge.
-internal data Placing { day: Size, slot: Slot, cost: Int }
+internal data Placing { day: Size, slot: Slot, cost: Int, adds_lateness: Bool }
 
 internal spec fn Placing.has_room(
   self,
@@ -28,10 +28,16 @@ fn Placing.of(days: [SearchDay], itinerary: Itinerary, day: Size, slot: Slot) ->
 
   delay = max(slot.delay, 0)
   late_part = min(days[day].lateness(itinerary.routes[day].finishes + delay), delay)
-  Placing { day, slot, cost: slot.delay + lateness_surcharge * late_part }
+  Placing {
+    day,
+    slot,
+    cost: slot.delay + lateness_surcharge * late_part,
+    adds_lateness: late_part > 0,
+  }
 }
 
-// Looks only at the days that are `among` these.
+// Looks only at the days that are `among` these. A placing that's on time always comes first, since
+// no surcharge on a few late minutes would match the journey out and back on another day.
 internal fn cheapest_placing(
   days: [SearchDay],
   itinerary: Itinerary,
@@ -51,7 +57,11 @@ internal fn cheapest_placing(
   for day in among {
     slot = itinerary.routes[day].cheapest_slot(days[day].problem, stop) else continue
     placing = Placing.of(days, itinerary, day, slot)
-    if cheapest is some(other) and other.cost <= placing.cost { continue }
+    if cheapest is some(other)
+        and (other.adds_lateness, other.cost) <= (placing.adds_lateness, placing.cost) {
+      continue
+    }
+
     cheapest = placing
   }
 
@@ -83,7 +93,7 @@ internal fn fill(
 
     chosen = candidates[offer.candidate]
     if itinerary.has(chosen.stop) { continue }
-    Placing { day, slot, cost } =
+    Placing { day, slot, cost, .. } =
       cheapest_placing(days, itinerary, chosen.stop, among) else continue
     if cost > offer.delay {
       offers.add(offer.candidate, chosen.weight, cost)

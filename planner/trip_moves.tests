@@ -32,6 +32,12 @@ test "filling would rather begin another day than make one late" {
   expect cheapest_placing(days, itinerary_of(days, [[0], []]), 1, [0, 1])?.day == 1
 }
 
+test "it would do so even for a minute's lateness, and a long way out" {
+  var days = days_of([shop(9), shop(9)], [max_time, max_time])
+  days[0].due = 189
+  expect cheapest_placing(days, itinerary_of(days, [[0], []]), 1, [0, 1])?.day == 1
+}
+
 test "stops are dropped from whichever days have them" {
   days = days_of([shop(1), shop(2), shop(3), shop(4)], [200, 200])
   var planned = itinerary_of(days, [[0, 1], [2]])

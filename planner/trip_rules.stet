@@ -55,7 +55,8 @@ pub spec fn is_feasible(problem: TripProblem, orders: [List<Size>]) -> Bool {
     and has_required_stops(problem, orders)
 }
 
-// Rule 19: whether a trip could take these orders, in which a day has one required stop or no visits.
+// Rule 19: whether a trip could take these orders, in which a day has one required stop or no
+// visits.
 pub spec fn give_a_day_each(problem: TripProblem, orders: [List<Size>]) -> Bool {
   is_feasible(problem, orders) and every order in orders {
     order.size <= 1 and every stop in order { problem.stops.get(stop)?.is_required == true }
