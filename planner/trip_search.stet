@@ -224,11 +224,19 @@ fn TripSearch.days_to_refill(
   })
 
   if @base.rng.choice(stranded) is some(stop) {
-    open = @every_day.filter(day => @days[day].is_open(stop) and not among.has(day))
+    open = @days_open(stop).filter(day => not among.has(day))
     if @base.rng.choice(open) is some(day) { among.push(day) }
   }
 
   among
+}
+
+fn TripSearch.days_open(self, stop: Size) -> List<Size> {
+  proved require stop < @base.problem.stops.size
+  claim every day in result { day < @days.size }
+  claim never panics
+
+  @every_day.filter(day => @days[day].is_open(stop))
 }
 
 // Picks a stop, and brings it in, moves it, or drops it along with some others. Returns that stop,
