@@ -32,6 +32,7 @@ Of what plainly fits, however many stops there are:
 
 17. Where travel times are those of the quickest ways, a window that couldn't be used on any day, even with its stop as the only visit, never changes my visits. That counts the journeys there and on to the finish.
 18. If my required stops each have one window or are always open, and fit when visited in order of closing, with ties in my list's order, I get a round, whatever the options.
+19. If each required stop can have a day to itself, and the other days can reach their finishes in time with no visits, I get a trip, whatever the options.
 
 ## Other rules
 These hold for a round, and for each day of a trip:

@@ -49,13 +49,15 @@ pub spec fn is_impossible(problem: Problem) -> Bool {
 }
 
 // Rule 18: whether the order has just the required stops, by closing time and then by index. Each
-// has one closing time, as a stop with one window does, or one that's always open.
+// has one closing time, as a stop with one window does, or one that's always open. A lone required
+// stop may have any hours.
 pub spec fn is_closing_order(problem: Problem, order: [Size]) -> Bool {
   has_required_stops(problem, order)
     and (every index in order {
       problem.stops.get(index) is some(stop)
         and stop.is_required
-        and every window in stop.hours { window.closes == closing(problem, index) }
+        and (order.size == 1
+          or every window in stop.hours { window.closes == closing(problem, index) })
     })
     and every j in 0..order.size {
       every i in 0..j {

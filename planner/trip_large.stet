@@ -4,6 +4,7 @@
 part proofs/trip_large
 
 import ./closing
+import ./day_each
 import ./hours
 import ./itinerary { Itinerary, SearchDay }
 import ./large { items_at }
@@ -24,6 +25,10 @@ pub fn good_orders(
 ) -> List<List<Size>>? {
   proved require trip_rules.is_ready(problem)
   claim if result is some(orders) { trip_rules.is_feasible(problem, orders) }
+  claim every other: List<List<Size>> {
+    if trip_rules.give_a_day_each(problem, other) { result is not none }
+  }
+
   claim never panics
 
   // One day has to get the same round as from `plan`.
@@ -67,6 +72,10 @@ fn first_orders(
 ) -> List<List<Size>>? {
   proved require trip_rules.is_ready(problem)
   claim if result is some(orders) { trip_rules.is_feasible(problem, orders) }
+  claim every other: List<List<Size>> {
+    if trip_rules.give_a_day_each(problem, other) { result is not none }
+  }
+
   claim never panics
 
   required = problem.on(0).stops_where(stop => stop.is_required)
@@ -85,6 +94,7 @@ fn first_orders(
       picked
     }
     none if closing.itinerary(search_days(problem)) is some(in_order) => in_order.orders()
+    none if day_each.orders(problem) is some(orders) => orders
     none if required.size == problem.stops.size => none
     // The way through an optional stop may be quicker than the direct one.
     none => {
