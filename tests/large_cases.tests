@@ -146,3 +146,20 @@ test "free days don't lose a trip, or any of its stops" {
     expect stops_by_day(trip)[2 * j..2 * j + 2] == [[2 * j + 1], [2 * j]]
   }
 }
+
+type Obstacle = closed | too_long | too_far
+
+// This relies on a test's own limit on its work, so it mustn't call `set_time_limit`.
+test "a year's trip is soon refused if a required stop fits on no day" {
+  obstacle = each(Obstacle.all)
+  travel = Travel.measured(501, (from, to) => {
+    is_far = obstacle is :too_far and (from == 1) != (to == 1)
+    if is_far { 300 } else { (from % 40 - to % 40).abs() + (from / 40 - to / 40).abs() }
+  })
+
+  var stops = List.filled_by(500, i => Stop { place: i + 1, reward: 1 + i % 9, visit_length: 30 })
+  stops[0].is_required = true
+  if obstacle is :closed { stops[0].hours = [] }
+  if obstacle is :too_long { stops[0].visit_length = 481 }
+  expect plan_trip(TripProblem { stops, travel, days: days_of(365, 480) }) fails NoTrip.not_found
+}
