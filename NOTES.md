@@ -40,6 +40,7 @@ These hold for a round, and for each day of a trip:
 - If I do, it sets out later by all the time that it would have spent waiting, or by as much of that as opening hours allow without finishing later, even if that uses up a visit's margin before closing. Each visit is then as early as it can be, which may be in a later window than before.
 - The allowance, time out and the omitted stops' figures count from the departure, however late it sets out. So to fit in an omitted stop, I may have to leave at the departure.
 - Leaving late changes no reward, refusal or failure, or whether the answer is exact.
+- If a required stop fits on no day at all, because it's closed, too long or too far away, I'm told within seconds. A large problem's answer is still `not_found`. A stop that a shortcut brings within reach isn't too far away.
 - A visit has to end by closing time. For a last admission, add the visit's length to the closing time.
 - A travel cost is a time, and shares one allowance with the visits.
 - The search needn't find its way through two optional stops in a row, since a travel time is meant to be that of the quickest way.

@@ -7,6 +7,7 @@
 pub module
 
 import ./planner/exact
+import ./planner/hopeless
 import ./planner/hours
 import ./planner/large
 import ./planner/late
@@ -121,6 +122,10 @@ pub fn plan(problem: Problem, options: Options = Options {}) -> Round fails Inva
   proof hours.closing_order_stays(problem, tidy)
 
   is_exact = problem.stops.size <= options.exact_up_to
+  if hopeless.spoils_round(tidy) {
+    fail if is_exact { NoRound.impossible } else { NoRound.not_found }
+  }
+
   order = if is_exact {
     exact.best_order(tidy) else fail NoRound.impossible
   } else {
@@ -213,6 +218,10 @@ pub fn plan_trip(problem: TripProblem, options: Options = Options {}) -> Trip
   proof trip_problem.orders_fare_alike(problem, tidy)
 
   is_exact = problem.stops.size <= options.exact_up_to
+  if hopeless.spoils_trip(tidy) {
+    fail if is_exact { NoTrip.impossible } else { NoTrip.not_found }
+  }
+
   orders = if is_exact {
     trip_exact.best_orders(tidy) else fail NoTrip.impossible
   } else {

@@ -23,6 +23,46 @@ internal fn Reach.of(problem: Problem) -> Reach {
   Reach { there: least_times(problem, :departure), onward: least_times(problem, :deadline) }
 }
 
+// The same with every stop always open, so it holds whatever the departure and the allowance.
+internal fn Reach.at_any_time(problem: Problem) -> Reach {
+  proved require rules.is_ready(problem)
+  claim result.holds_at_any_time(problem)
+  claim never panics
+
+  stops = problem.stops.map(stop => Stop { ..stop, hours: [Window { opens: 0, closes: max_time }] })
+  open = Problem { ..problem, stops, departure: 0, allowance: max_time }
+  least = Reach.of(open)
+  prove every departure: Time {
+    every allowance: Time { least.is_for(Problem { ..problem, departure, allowance }) }
+  } by {
+    hours_make_no_shortcut(least, open, Problem { ..problem, departure, allowance })
+  }
+
+  least
+}
+
+// As if travel took no time.
+internal fn Reach.instant(problem: Problem) -> Reach {
+  claim result.is_for(problem)
+
+  times: List<Time> = List.filled(problem.stops.size, 0)
+  Reach { there: times, onward: times }
+}
+
+// Whether any of a stop's windows has room for a visit.
+internal fn Reach.has_room_for(self, problem: Problem, index: Size) -> Bool {
+  proved require @is_for(problem), index < problem.stops.size
+  claim if not result { is_in_no_round(problem, index) }
+
+  stop = problem.stops[index]
+  fits = stop.hours.any(window => has_room(problem, stop, window, @there[index], @onward[index]))
+  prove if not fits { is_in_no_round(problem, index) } by {
+    no_room_means_no_visit(self, problem, index)
+  }
+
+  fits
+}
+
 // Whether a window has room for a visit, after the way there and before the way onward.
 internal fn has_room(
   problem: Problem,

@@ -3,7 +3,8 @@
 // `set_time_limit`.
 
 import random
-import rounds { NoRound, NoTrip, Options, Problem, Travel, TripProblem, Window, plan, plan_trip }
+import rounds { Day, NoRound, NoTrip, Options, Problem, Stop, Travel, TripProblem, Window }
+import rounds { plan, plan_trip }
 import ../planner/samples
 
 const endless = Options { attempts: 1 << 50 }
@@ -73,4 +74,17 @@ test "a small one is refused without solving it, and for certain" {
   problem = hopeless(0, 20, 1000)
   expect plan_trip(problem, Options { exact_up_to: 20 }) fails NoTrip.impossible
   expect plan(first_day(problem), Options { exact_up_to: 20 }) fails NoRound.impossible
+}
+
+test "a stop that's too far on most days is planned on the one that can reach it" {
+  far = Day { departure: 3000, allowance: 100 }
+  last = each(
+    Day { ..far, allowance: 125 },
+    Day { ..far, start: 3 },
+    Day { ..far, finish: :at_last_stop },
+  )
+
+  days = [samples.day_at(0, 100), samples.day_at(1000, 100), samples.day_at(2000, 100), last]
+  problem = samples.street_trip([Stop { ..samples.shop(6), is_required: true }], days)
+  expect plan_trip(problem, Options { exact_up_to: each(0, 1), attempts: 0 }).days[3].reward == 1
 }

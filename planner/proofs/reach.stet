@@ -6,6 +6,18 @@ internal spec fn Reach.is_for(self, problem: Problem) -> Bool {
   are_least(problem, :departure, @there) and are_least(problem, :deadline, @onward)
 }
 
+internal spec fn Reach.holds_at_any_time(self, problem: Problem) -> Bool {
+  every departure: Time {
+    every allowance: Time { @is_for(Problem { ..problem, departure, allowance }) }
+  }
+}
+
+internal spec fn is_in_no_round(problem: Problem, stop: Size) -> Bool {
+  every order: List<Size> {
+    if rules.fits(problem, order) { not order.has(stop) }
+  }
+}
+
 // Whether neither the direct journey nor the way through another stop would improve on any time.
 spec fn are_least(problem: Problem, end: End, times: [Time]) -> Bool {
   beat_direct_times(problem, end, times)
@@ -111,5 +123,55 @@ proof fn none_leaves_later(reach: Reach, problem: Problem, order: [Size], positi
       reach.onward[via],
       problem.deadline() - arrives,
     )
+  }
+}
+
+proof fn no_room_means_no_visit(reach: Reach, problem: Problem, stop: Size) {
+  require reach.is_for(problem), stop < problem.stops.size
+  require every window in problem.stops[stop].hours {
+    not has_room(problem, problem.stops[stop], window, reach.there[stop], reach.onward[stop])
+  }
+
+  claim every order: List<Size> {
+    if rules.fits(problem, order) { not order.has(stop) }
+  } by {
+    if rules.fits(problem, order) and order.find(stop) is some(position) {
+      bounds_every_visit(reach, problem, order, position)
+      prove order[..position + 1][..position] == order[..position]
+    }
+  }
+}
+
+// `open` is the problem with no limits on its hours or its allowance.
+proof fn hours_make_no_shortcut(reach: Reach, open: Problem, problem: Problem) {
+  require reach.is_for(open), open.stops.size == problem.stops.size
+  require identical(open, Problem {
+    ..problem,
+    stops: open.stops,
+    departure: 0,
+    allowance: max_time,
+  })
+
+  require every index, stop in problem.stops {
+    identical(open.stops[index], Stop { ..stop, hours: [Window { opens: 0, closes: max_time }] })
+  }
+
+  claim reach.is_for(problem)
+
+  prove every via in 0..problem.stops.size {
+    every end: End {
+      every time: Time {
+        every passed: Int {
+          if can_pass(problem, end, problem.stops[via], time, passed) {
+            can_pass(open, end, open.stops[via], time, passed)
+          }
+        }
+      }
+    }
+  } by {
+    unfold can_end_by(problem.stops[via], problem.departure + time, problem.departure + passed)
+    unfold can_end_by(problem.stops[via], problem.deadline() - passed, problem.deadline() - time)
+    unfold can_end_by(open.stops[via], time, passed)
+    unfold can_end_by(open.stops[via], max_time - passed, max_time - time)
   }
 }
