@@ -203,8 +203,8 @@ fn TripSearch.refill(
   if has_saved_time { trip_moves.fill(@days, edit next, candidates, among) }
 }
 
-// The days that have changed, and a few others at random. Those seldom suit a stop that's open on
-// few days of many, so a dropped stop that's closed on them all gets one more, on which it's open.
+// The days that have changed, and a few others at random. Free days can crowd out the ones that
+// suit a dropped stop, so if it's closed on all those others, it gets one more, on which it's open.
 fn TripSearch.days_to_refill(
   edit self,
   current: Itinerary,
@@ -218,6 +218,7 @@ fn TripSearch.days_to_refill(
   var among = @every_day.filter(day => next.routes[day].order != current.routes[day].order)
   others = @base.rng.sample(@every_day, other_day_count)
   for day in others { among.push_unique(day) }
+  if current.routes.all(route => not route.order.is_empty()) { return among }
 
   stranded = dropped.filter(stop => {
     not next.has(stop) and not others.any(day => @days[day].is_open(stop))
