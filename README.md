@@ -64,7 +64,14 @@ A `stop` here is an index into your list.
 ## How it works
 A small problem is solved exactly, over the subsets of its stops. For a larger one, a search first fits in the required stops, and then inserts, drops, exchanges and reorders stops. It may miss the best round: on random towns it averaged within 1% of the best that any run found for 100 stops, and about 3% for 400. More attempts or other seeds can help.
 
-The search can also say `not_found` when there is a round. On random towns whose required stops filled the whole allowance, that happened to 3% or fewer with up to 60 such stops, and to one of ten with about 160. If every round has to pass through two or more optional stops in a row, because the direct time is too long, more attempts may not help.
+The search can also say `not_found` when there is a round or a trip, unless it [plainly fits](#what-plainly-fits). `bench/main.stet misses` counts how often, on random towns whose required stops are known to fit:
+
+| Required stops | Have to fit in | `not_found` if always open | With opening hours |
+|-:|-|-:|-:|
+| 20 to 70 | a round, with no time to spare | 0 of 200 | 0 of 200 |
+| 100 to 200 | a round, with no time to spare | 5 of 20 | 0 of 20 |
+| 45 to 80 | four full days | 1 of 100 | 0 of 100 |
+| 45 to 80 | four days, with no time to spare on any | 84 of 100 | 56 of 100 |
 
 These times are from bench/main.stet, on one core. A round with more visits takes longer.
 
@@ -149,7 +156,7 @@ A trip with at most `exact_up_to` stops is solved exactly, however many days it 
 
 **Raising `exact_up_to` costs more than for a round.** Each stop more doubles the memory, and can triple the time or worse, most of all if a day has room for most of the stops. Each day adds as much time again, and some memory: 0.5 MB for 16 stops, so 1,000 days took a minute and 0.5 GB, and 130 MB for 24. Two short days with 24 stops took 75 s and 3.6 GB, and a week of long ones could take hours. The same goes for the required stops of a large trip, if there are at most `exact_up_to` of them.
 
-On random towns of 100 to 200 stops, the search earned about 5% more than planning each day from what the last one left, and 2 to 3% more with narrow opening hours. It isn't sure to earn more: a few towns got up to 2% less, and with 30 days or 5,000 stops the two were about level. Where required stops filled all of four or five days, it said `not_found` for 13 of 200 trips that could be made.
+On random towns of 100 to 200 stops, the search earned about 5% more than planning each day from what the last one left, and 2 to 3% more with narrow opening hours. It isn't sure to earn more: a few towns got up to 2% less, and with 30 days or 5,000 stops the two were about level.
 
 ## Leaving late
 A round, or a day of a trip, `sets_out` at its departure, even if it then has to wait for a stop to open. With the option `leave_late`, you spend that time at home instead. This example is demo/late/main.stet.
@@ -186,10 +193,33 @@ The visits and their order are chosen as usual. The round then sets out later by
 
 Only `sets_out` and the visits' times change. The departure is still the earliest that you can leave, and the allowance, a trip's time out and the omitted stops' figures all count from it. So to fit in an omitted stop, you may have to leave at the departure. The option made no measurable difference to the times above, which `bench/main.stet late` and `bench/main.stet trips late` check.
 
+## What plainly fits
+However many stops there are, and whatever the options:
+- You get a round if your required stops each have one window or are always open, and fit when visited in order of closing, with ties in your list's order.
+- You get a trip if each required stop can have a day to itself, and the other days can reach their finishes in time with no visits.
+- Where travel times are those of the quickest ways, a window never changes your visits if it couldn't be used on any day, even with its stop as the only visit. That counts the journeys there and on to the finish. It still counts toward an omitted stop's extra time.
+
+If a required stop fits on no day at all, because it's closed, too long or too far away, you're told before anything is solved. That took under half a second for 5,000 stops and 365 days. A stop that a shortcut brings within reach isn't too far away.
+
+## Limits
+- **The search may miss a round or a trip that needs several shortcuts,** whether they're in a row or apart, and say `not_found` or earn much less. More attempts may not help. So give the time of the quickest way between each two places.
+- It can pay a stop's penalty for a shortcut, where a free one would do.
+- It can earn far less than the best, as when a large cluster of stops is far off and a few richer ones are nearby.
+- Stops that can't be visited make it worse if their rewards are high, so leave those out.
+- A trip of hundreds of days can take minutes, even with nothing to improve. Fewer `attempts` make it quicker.
+- Refusing a stop that's too far away takes longer if the start or finish changes daily, or if only opening hours rule out a shortcut to it. Each day then takes about a millisecond for 500 stops, and up to 0.4 s for 5,000. A stop that needs one and the same shortcut both ways is only refused after the search.
+- A small trip can use a day that it could leave free, for the same reward and time out.
+- Leaving late can use up a visit's whole margin before closing, and still wait later on.
+
 ## What's proved and tested
 The claims are on `plan` and `plan_trip` in rounds.stet, or in proved.stet if they compare two calls. planner/rules.stet and planner/trip_rules.stet define their terms.
 
-A problem is *small* if it has at most `exact_up_to` stops. **For a larger one, it's proved that any answer keeps the rules, but not that you get an answer, or a good one.** The search checks on every call that it has fitted in the required stops in time, and says `not_found` if it hasn't. That can happen even when there's plenty of room, as REVIEWS.md shows.
+A problem is *small* if it has at most `exact_up_to` stops. **For a larger one, it's proved that any answer keeps the rules, but not that it's a good one, and that you get one only in the two cases below.** Otherwise the search checks on every call that it has fitted in the required stops in time, and says `not_found` if it hasn't.
+
+**Proved** of a problem of any size with no mistake in it, whatever the options:
+- It gets a round if its required stops each have one window or are always open, and fit in order of closing, with ties in the list's order.
+- It gets a trip if each required stop can have a day to itself, and the other days can reach their finishes in time with no visits.
+- It's only refused before solving if there really is no round or trip, even through shortcuts. That claim is in planner/hopeless.stet.
 
 **Proved** of every round that `plan` returns, of any size:
 - It fits the allowance, has every required stop, and visits no stop twice. Its reward is the sum of the visited stops' rewards.
@@ -231,9 +261,10 @@ A problem is *small* if it has at most `exact_up_to` stops. **For a larger one, 
 Nothing is proved about how long a call takes, and it can run out of memory. Making the input can panic before the call, if a number is outside its type's range, as a negative time or place is, or an `exact_up_to` above 24. The proofs take Stet's own libraries, such as `random`, to work as they say.
 
 **Only tested,** mostly against the exact solver or a slow model:
-- That the search usually finds a round or a trip when there is one, and a good one.
+- That the search usually finds a round or a trip when there is one, and a good one, however many days are free.
+- That a required stop which fits on no day is refused before solving.
 - That a small trip leaves the later days free, of those that suit its stops equally well.
 - That an optional stop which earns nothing is only visited as a shortcut.
-- That a window which no visit could use within the allowance never changes which round you get, or a trip's visits.
+- That a window never changes your visits if it has no room for one within any day's allowance. Where travel times are those of the quickest ways, the same goes if the journeys there and onward leave it none.
 - That a trip of one day gets the same round as from `plan`.
 - That `Travel.measured` keeps the times that your own function gives.

@@ -1,5 +1,7 @@
 # Reviews
 
+Bugs 1 and 3 to 6 below have since been fixed. README.md gives the other findings as limits.
+
 ## 2027-01-08, at 849f7f3
 I called `plan` and `plan_trip` from a built program that isn't committed. Options are the defaults unless they're given. I found three bugs, all in the search for more than 16 stops, where nothing about finding an answer is proved. I found none in the exact solvers or in leaving late.
 
