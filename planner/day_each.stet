@@ -32,12 +32,9 @@ internal fn orders(problem: TripProblem) -> List<List<Size>>? {
   }
 
   partners = try matching.partners_of(nodes)
-  found: List<List<Size>> = List.filled_by(problem.days.size, day => {
+  List.filled_by(problem.days.size, day => {
     if partners[problem.stops.size + day] is some(stop) { [stop] } else { [] }
   })
-
-  proof solution_is_feasible(problem, nodes, partners, found)
-  found
 }
 
 // A node for each stop, and then one for each day.

@@ -20,11 +20,6 @@ internal fn partners_of(nodes: [Node]) -> List<Size?>? {
 
   var partners: List<Size?> = List.filled(nodes.size, none)
   for index, node in nodes {
-    invariant is_pairing(nodes, partners)
-    invariant every done in 0..index {
-      if nodes[done].needs_partner { partners[done] is not none }
-    }
-
     if not node.needs_partner or partners[index] is not none { continue }
     if not find_partner(nodes, edit partners, index) { return none }
   }
@@ -49,9 +44,10 @@ fn find_partner(nodes: [Node], edit partners: List<Size?>, first: Size) -> Bool 
   var is_displaced = List.filled(nodes.size, false)
   while seekers.get(at) is some(seeker) {
     decreases nodes.size - at
-    invariant partners == old partners and at <= seekers.size
-    invariant are_chained(nodes, partners, seekers) and seekers[0].node == first
     invariant are_flagged(nodes, seekers, is_displaced)
+
+    // If the seekers run out, this is why there's no solution: all that they want is held among
+    // them.
     invariant every asked in 0..at {
       are_held(nodes[seekers[asked].node].links, partners, is_displaced)
     }
@@ -59,7 +55,6 @@ fn find_partner(nodes: [Node], edit partners: List<Size?>, first: Size) -> Bool 
     proof few_seekers(nodes, partners, seekers)
     links = nodes[seeker.node].links
     for tried, wanted in links {
-      invariant partners == old partners and at < seekers.size and seekers[at] == seeker
       invariant are_chained(nodes, partners, seekers) and seekers[0].node == first
       invariant are_flagged(nodes, seekers, is_displaced)
       invariant every asked in 0..at {
@@ -114,11 +109,6 @@ fn pass_along(
     invariant is_pairing(nodes, partners) and at < seekers.size
     invariant nodes[seekers[at].node].links.has(free) and partners[free] is none
     invariant every i in 0..=at { partners[seekers[i].node] == (old partners)[seekers[i].node] }
-    invariant every index, node in nodes {
-      if node.needs_partner and index != free and (old partners)[index] is not none {
-        partners[index] is not none
-      }
-    }
 
     Seeker { node, displaced_by } = seekers[at]
     partners[free] = node

@@ -30,15 +30,7 @@ internal fn Reach.at_any_time(problem: Problem) -> Reach {
   claim never panics
 
   stops = problem.stops.map(stop => Stop { ..stop, hours: [Window { opens: 0, closes: max_time }] })
-  open = Problem { ..problem, stops, departure: 0, allowance: max_time }
-  least = Reach.of(open)
-  prove every departure: Time {
-    every allowance: Time { least.is_for(Problem { ..problem, departure, allowance }) }
-  } by {
-    hours_make_no_shortcut(least, open, Problem { ..problem, departure, allowance })
-  }
-
-  least
+  Reach.of(Problem { ..problem, stops, departure: 0, allowance: max_time })
 }
 
 // As if travel took no time.

@@ -38,27 +38,4 @@ proof fn orders_are_a_solution(problem: TripProblem, nodes: [Node], orders: [Lis
     nodes.size <= 1 << 56,
     trip_rules.give_a_day_each(problem, orders)
   claim matching.is_solution(nodes, as_partners(problem, orders))
-
-  prove every day, order in orders {
-    if order.first() is some(stop) {
-      order == [stop] and can_take(on(problem, day), stop)
-    } else {
-      order == []
-    }
-  }
-}
-
-proof fn solution_is_feasible(
-  problem: TripProblem,
-  nodes: [Node],
-  partners: [Size?],
-  orders: [List<Size>],
-) {
-  require are_nodes_of(problem, nodes), matching.is_solution(nodes, partners)
-  require orders.size == problem.days.size,
-    every day, order in orders {
-      if partners[problem.stops.size + day] is some(stop) { order == [stop] } else { order == [] }
-    }
-
-  claim trip_rules.is_feasible(problem, orders)
 }

@@ -61,7 +61,6 @@ proof fn narrowing_delays_no_visit(
   if done > 0 {
     reach.bounds_every_visit(least, problem, order, done - 1)
     narrowing_delays_no_visit(problem, narrowed, least, order, done - 1)
-    prove order[..done][..done - 1] == order[..done - 1]
   }
 }
 

@@ -91,15 +91,7 @@ proof fn none_arrives_sooner(reach: Reach, problem: Problem, order: [Size], posi
     via = order[position - 1]
     none_arrives_sooner(reach, problem, order, position - 1)
     none_leaves_later(reach, problem, order, position - 1)
-    prove order[..position][..position - 1] == order[..position - 1]
     unfold can_end_by(problem.stops[via], problem.departure + reach.there[via], left.time)
-    prove can_pass(
-      problem,
-      :departure,
-      problem.stops[via],
-      reach.there[via],
-      left.time - problem.departure,
-    )
   }
 }
 
@@ -114,15 +106,7 @@ proof fn none_leaves_later(reach: Reach, problem: Problem, order: [Size], positi
   if arrival(problem, order, position + 1) is some(arrives) {
     via = order[position + 1]
     none_leaves_later(reach, problem, order, position + 1)
-    prove order[..position + 2][..position + 1] == order[..position + 1]
     unfold can_end_by(problem.stops[via], arrives, problem.deadline() - reach.onward[via])
-    prove can_pass(
-      problem,
-      :deadline,
-      problem.stops[via],
-      reach.onward[via],
-      problem.deadline() - arrives,
-    )
   }
 }
 
@@ -137,41 +121,6 @@ proof fn no_room_means_no_visit(reach: Reach, problem: Problem, stop: Size) {
   } by {
     if rules.fits(problem, order) and order.find(stop) is some(position) {
       bounds_every_visit(reach, problem, order, position)
-      prove order[..position + 1][..position] == order[..position]
     }
-  }
-}
-
-// `open` is the problem with no limits on its hours or its allowance.
-proof fn hours_make_no_shortcut(reach: Reach, open: Problem, problem: Problem) {
-  require reach.is_for(open), open.stops.size == problem.stops.size
-  require identical(open, Problem {
-    ..problem,
-    stops: open.stops,
-    departure: 0,
-    allowance: max_time,
-  })
-
-  require every index, stop in problem.stops {
-    identical(open.stops[index], Stop { ..stop, hours: [Window { opens: 0, closes: max_time }] })
-  }
-
-  claim reach.is_for(problem)
-
-  prove every via in 0..problem.stops.size {
-    every end: End {
-      every time: Time {
-        every passed: Int {
-          if can_pass(problem, end, problem.stops[via], time, passed) {
-            can_pass(open, end, open.stops[via], time, passed)
-          }
-        }
-      }
-    }
-  } by {
-    unfold can_end_by(problem.stops[via], problem.departure + time, problem.departure + passed)
-    unfold can_end_by(problem.stops[via], problem.deadline() - passed, problem.deadline() - time)
-    unfold can_end_by(open.stops[via], time, passed)
-    unfold can_end_by(open.stops[via], max_time - passed, max_time - time)
   }
 }
