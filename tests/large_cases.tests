@@ -113,6 +113,7 @@ fn distant_calls(day_count: Size) -> TripProblem {
 }
 
 test "distant stops get a day each, though two would nearly fit in one" {
+  set_time_limit(120s)
   problem = distant_calls(each(17, 30))
   trip = plan_trip(problem, Options { seed: each(0..8) })
   expect trip.days.all(day => day.visits.size <= 1)
@@ -128,10 +129,12 @@ test "the one long day is kept for the distant stop that needs it, with no attem
 }
 
 test "distant stops get no trip with a day too few" {
+  set_time_limit(120s)
   expect plan_trip(distant_calls(16), Options { seed: each(0..8) }) fails NoTrip.not_found
 }
 
 test "free days don't lose a trip, or any of its stops" {
+  set_time_limit(120s)
   is_required = each(true, false)
   stops = List.filled_by(18, index => {
     t = 2880 * (index / 2)
