@@ -1,7 +1,7 @@
 # Notes
 
 ## Open questions about the spec
-**Is "within seconds" also meant for thousands of stops over a year of different hotels?** A required stop that's too far away is refused in under a second if the days share their start and finish. If those change daily, or only opening hours rule out a shortcut, each day is checked for shortcuts, which can take minutes for 5,000 stops over 365 days. I took that to be beyond the ticket's sizes, and README.md gives it as a limit.
+**Does "within seconds" have to cover every stop that's too far away?** Such a stop is refused in under a second if the days share their start and finish. If those change daily, or only opening hours rule out a shortcut, each day is checked for shortcuts, which can take minutes for 5,000 stops over 365 days. And a stop that would need one and the same shortcut both ways is only refused after the search. I took these to be beyond the ticket, and README.md gives them as limits.
 
 ## Rules that must always hold
 Of a round:
