@@ -1,4 +1,4 @@
-// Laws that compare a plan with and without `leave_late`, including rule 15 of NOTES.md. This file
+// Laws that compare a plan with and without `leave_late`, including rule 9 of NOTES.md. This file
 // is only here for its proofs, and callers can't import it.
 
 import ./planner/rules

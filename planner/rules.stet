@@ -9,7 +9,7 @@ import ./problem { Invalid, Problem, Stop, Time }
 import ./round { Round }
 import ./timetable { Progress, Visit }
 
-// Rules 1 to 6 and 16 of NOTES.md.
+// Rules 1 to 6 of NOTES.md.
 pub spec fn all_hold(problem: Problem, round: Round) -> Bool {
   keeps_limits(problem, round)
     and never_waits_needlessly(problem, round)
@@ -48,7 +48,7 @@ pub spec fn is_impossible(problem: Problem) -> Bool {
   every order: List<Size> { not is_feasible(problem, order) }
 }
 
-// Rule 18: whether the order has just the required stops, by closing time and then by index. Each
+// Rule 11: whether the order has just the required stops, by closing time and then by index. Each
 // has one closing time, as a stop with one window does, or one that's always open. A lone required
 // stop may have any hours.
 pub spec fn is_closing_order(problem: Problem, order: [Size]) -> Bool {

@@ -12,7 +12,7 @@ import ./trip { DayRound, Trip }
 import ./trip_omission { TripInsertion, TripOmission }
 import ./trip_problem { Day, InvalidDays, TripProblem }
 
-// Rules 9 to 12 and 16 of NOTES.md.
+// Rules 1 to 6 of NOTES.md.
 pub spec fn all_hold(problem: TripProblem, trip: Trip) -> Bool {
   keeps_limits(problem, trip)
     and (every day, round in trip.days {
@@ -47,7 +47,7 @@ pub spec fn is_same_plan(trip: Trip, other: Trip) -> Bool {
     }
 }
 
-// Whether a trip could take these orders, and keep rules 9 and 10.
+// Whether a trip could take these orders, and keep rules 1 to 4.
 pub spec fn is_feasible(problem: TripProblem, orders: [List<Size>]) -> Bool {
   orders.size == problem.days.size
     and fit(problem, orders)
@@ -55,7 +55,7 @@ pub spec fn is_feasible(problem: TripProblem, orders: [List<Size>]) -> Bool {
     and has_required_stops(problem, orders)
 }
 
-// Rule 19: whether a trip could take these orders, in which a day has one required stop or no
+// Rule 12: whether a trip could take these orders, in which a day has one required stop or no
 // visits.
 pub spec fn give_a_day_each(problem: TripProblem, orders: [List<Size>]) -> Bool {
   is_feasible(problem, orders) and every order in orders {
@@ -63,7 +63,7 @@ pub spec fn give_a_day_each(problem: TripProblem, orders: [List<Size>]) -> Bool 
   }
 }
 
-// Rule 13: no orders earn more than these, and none that earn as much take less time out.
+// Rule 7: no orders earn more than these, and none that earn as much take less time out.
 pub spec fn are_unbeaten(problem: TripProblem, orders: [List<Size>]) -> Bool {
   every others: List<List<Size>> {
     if is_feasible(problem, others) {
