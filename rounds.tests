@@ -1,43 +1,7 @@
 import random
-import ./planner/model
+import ./planner/model { check, order_of }
 import ./planner/samples { open_between, shop, street }
-
-const exactly = Options {}
-const by_search = Options { exact_up_to: 0, attempts: 300 }
-
-fn order_of(planned: Round) -> List<Size> { planned.visits.map(visit => visit.stop) }
-
-// Compares a round with what the model says of its order, and of every insertion into it.
-fn check(problem: Problem, planned: Round) {
-  order = order_of(planned)
-  expect planned.sets_out == problem.departure
-  expect model.outcome(problem, order)
-    == model.Outcome { reward: planned.reward, finishes: planned.finishes }
-  expect (order + planned.omitted.map(left => left.stop)).sorted()
-    == List.filled_by(problem.stops.size, index => Size(index))
-
-  // A stop that earns nothing is only visited if the round would be worse off without it.
-  for stop in order.filter(index => problem.stops[index].reward <= 0) {
-    if model.outcome(problem, order.filter(other => other != stop)) is some(rest) {
-      expect (rest.reward, -rest.finishes) < (planned.reward, -planned.finishes)
-    }
-  }
-
-  always_open = Problem {
-    ..problem,
-    stops: problem.stops.map(stop => open_between(stop, 0, max_time)),
-  }
-
-  without_waits = model.finish_time(always_open, order) else panic("nothing closes")
-  for left in planned.omitted {
-    soonest = model.soonest_with(problem, order, left.stop)
-    expect left.insertion?.extra_time == soonest.map(time => time - planned.finishes)
-    expect model.soonest_with(always_open, order, left.stop) == without_waits + left.detour
-    if problem.stops[left.stop].reward > 0 and soonest is some(time) {
-      expect time > problem.departure + problem.allowance
-    }
-  }
-}
+import ./tests/planning { by_search, by_short_search, checked_round, exactly }
 
 test "a small problem gets the best round there is" (seed: Int) {
   problem = model.odd_problem(seed, each(0..=5))
@@ -172,15 +136,9 @@ test "a full day of required stops is still found when they're open all week" {
   check(problem, plan(problem))
 }
 
-fn visits_in(problem: Problem, options: Options) -> List<Visit>? {
-  planned = plan(problem, options) catch NoRound(_) { return none }
-  check(problem, planned)
-  planned.visits
-}
-
 test "windows that no visit could use in time never change the round" (seed: Int) {
   problem = each(model.odd_problem(seed, 8), with_appointments(seed, 10, 1500))
-  options = each(exactly, Options { ..by_search, attempts: 20 })
+  options = each(exactly, by_short_search)
   deadline = problem.departure + problem.allowance
   var cluttered = copy problem, rng = random.new(seed)
   for edit stop in cluttered.stops {
@@ -195,7 +153,7 @@ test "windows that no visit could use in time never change the round" (seed: Int
     rng.shuffle(edit stop.hours)
   }
 
-  expect visits_in(cluttered, options) == visits_in(problem, options)
+  expect checked_round(cluttered, options)?.visits == checked_round(problem, options)?.visits
 }
 
 // These two rely on a test's own limit on its work, so they mustn't call `set_time_limit`.
@@ -259,7 +217,7 @@ test "with no stops or no time, the round is empty" {
 }
 
 test "a mistake in the input is reported" {
-  expect plan(Problem { ..street([shop(1)], 100), start: 2 }) fails Invalid.unknown_start
+  expect plan(Problem { ..street([shop(1)], 100), start: 7 }) fails Invalid.unknown_start
 }
 
 test "the largest times and rewards don't overflow" {

@@ -2,7 +2,8 @@
 // to try it on.
 
 import random
-import ./problem { Finish, Problem, Stop, Time, Travel, Window }
+import ./problem { Finish, Problem, Stop, Time, Travel, Window, max_time }
+import ./round { Round }
 import ./timetable { Visit }
 
 pub data Outcome { reward: Int, finishes: Int }
@@ -85,6 +86,40 @@ pub fn best_outcome(problem: Problem, prefix: [Size] = []) -> Outcome? {
   }
 
   outcomes.max_by(found => (found.reward, -found.finishes))
+}
+
+pub fn always_open(problem: Problem) -> Problem {
+  stops = problem.stops.map(stop => Stop { ..stop, hours: [Window { opens: 0, closes: max_time }] })
+  Problem { ..problem, stops }
+}
+
+pub fn order_of(round: Round) -> List<Size> { round.visits.map(visit => visit.stop) }
+
+// Compares a round with what the model says of its order, and of every insertion into it.
+pub fn check(problem: Problem, planned: Round) {
+  order = order_of(planned)
+  expect planned.sets_out == problem.departure
+  expect outcome(problem, order) == Outcome { reward: planned.reward, finishes: planned.finishes }
+  expect (order + planned.omitted.map(left => left.stop)).sorted()
+    == List.filled_by(problem.stops.size, index => Size(index))
+
+  // A stop that earns nothing is only visited if the round would be worse off without it.
+  for stop in order.filter(index => problem.stops[index].reward <= 0) {
+    if outcome(problem, order.filter(other => other != stop)) is some(rest) {
+      expect (rest.reward, -rest.finishes) < (planned.reward, -planned.finishes)
+    }
+  }
+
+  open = always_open(problem)
+  without_waits = finish_time(open, order) else panic("nothing closes")
+  for left in planned.omitted {
+    soonest = soonest_with(problem, order, left.stop)
+    expect left.insertion?.extra_time == soonest.map(time => time - planned.finishes)
+    expect soonest_with(open, order, left.stop) == without_waits + left.detour
+    if problem.stops[left.stop].reward > 0 and soonest is some(time) {
+      expect time > problem.departure + problem.allowance
+    }
+  }
 }
 
 // Small numbers make ties and exact fits common. Travel is lopsided, and full of shortcuts.

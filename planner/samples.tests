@@ -4,19 +4,28 @@ import random
 import ./problem { Problem, Stop, Time, Travel, Window }
 import ./trip_problem { Day, TripProblem }
 
-// The places lie along a street, ten minutes apart, and the round starts at one end.
+// Places 0 to 6 lie along a street, ten minutes apart, as do any further ones that the stops are
+// at. The round starts at place 0.
 pub fn street(stops: [Stop], allowance: Time) -> Problem {
   last_place = stops.map(stop => stop.place).max() else 0
-  travel = Travel.measured(last_place + 1, (from, to) => 10 * (from - to).abs())
-  Problem { stops, travel, allowance }
+  Problem { stops, travel: along_a_street(max(last_place, 6)), allowance }
 }
 
-// Places 0 to 6 lie along the same street.
+// This street always ends at place 6.
 pub fn street_trip(stops: [Stop], days: [Day]) -> TripProblem {
-  TripProblem { stops, travel: Travel.measured(7, (from, to) => 10 * (from - to).abs()), days }
+  TripProblem { stops, travel: along_a_street(6), days }
+}
+
+fn along_a_street(last_place: Size) -> Travel {
+  Travel.measured(last_place + 1, (from, to) => 10 * (from - to).abs())
 }
 
 pub fn day_at(departure: Time, allowance: Time) -> Day { Day { departure, allowance } }
+
+// Days that each depart at eight, in minutes.
+pub fn days_of(count: Size, allowance: Time) -> List<Day> {
+  List.filled_by(count, day => Day { departure: 1440 * day + 480, allowance })
+}
 
 // A stop that takes five minutes, and is always open.
 pub fn shop(place: Size, reward: Int = 1) -> Stop { Stop { place, reward, visit_length: 5 } }

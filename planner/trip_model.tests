@@ -3,7 +3,7 @@
 
 import random
 import ./model
-import ./problem { Finish, Problem, Stop, Window, max_time }
+import ./problem { Finish, Problem, Stop }
 import ./trip { Trip }
 import ./trip_omission { TripInsertion, TripOmission }
 import ./trip_problem { Day, TripProblem }
@@ -78,8 +78,7 @@ pub fn omission(problem: TripProblem, orders: [List<Size>], stop: Size) -> TripO
 }
 
 fn busy_time(problem: Problem, order: [Size]) -> Int {
-  stops = problem.stops.map(stop => Stop { ..stop, hours: [Window { opens: 0, closes: max_time }] })
-  model.finish_time(Problem { ..problem, stops }, order) else panic("nothing closes")
+  model.finish_time(model.always_open(problem), order) else panic("nothing closes")
 }
 
 pub fn orders_of(trip: Trip) -> List<List<Size>> {

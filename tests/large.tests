@@ -1,10 +1,11 @@
 // Draws problems for the search, and checks what it promises however few the attempts.
 
 import random
-import rounds { Day, NoTrip, Options, Stop, Travel, TripProblem, Window, plan_trip }
+import rounds { Day, Options, Stop, Travel, TripProblem, Window, plan_trip }
 import ../planner/model
 import ../planner/samples
 import ../planner/trip_model { check, day_alone, odd_problem }
+import ./planning { by_short_search, checked_trip }
 
 // Shortens each journey to the quickest way through any other places.
 fn with_quickest_ways(problem: TripProblem) -> TripProblem {
@@ -24,12 +25,6 @@ fn can_be_used_alone(problem: TripProblem, stop: Size, window: Window) -> Bool {
   var alone = TripProblem { ..problem, stops: [problem.stops[stop]] }
   alone.stops[0].hours = [window]
   any day in 0..problem.days.size { model.outcome(day_alone(alone, day), [0]) is not none }
-}
-
-fn visits_in(problem: TripProblem, options: Options) -> List<List<rounds.Visit>>? {
-  trip = plan_trip(problem, options) catch NoTrip(_) { return none }
-  check(problem, trip)
-  trip.days.map(day => day.visits)
 }
 
 // A trip of one day is planned as a round, so this covers both.
@@ -57,8 +52,8 @@ test "a window that couldn't be used even for a day's only visit never changes t
     rng.shuffle(edit stop.hours)
   }
 
-  options = each(Options { exact_up_to: 8, attempts: 20 }, Options { exact_up_to: 0, attempts: 20 })
-  expect visits_in(cluttered, options) == visits_in(problem, options)
+  options = each(Options { exact_up_to: 8, attempts: 20 }, by_short_search)
+  expect checked_trip(cluttered, options)?.days == checked_trip(problem, options)?.days
 }
 
 fn few_attempts(seed: Int) -> Options { Options { attempts: each(0, 30), seed } }
@@ -166,7 +161,7 @@ fn distant_stops(seed: Int, day_count: Size) -> TripProblem {
     is_required: true,
   })
 
-  days = List.filled_by(day_count, day => Day { departure: 1440 * day + 480, allowance: 480 })
+  days = samples.days_of(day_count, 480)
   TripProblem { stops, travel, days }
 }
 

@@ -1,9 +1,10 @@
 // Worked examples with too many stops to solve exactly, written as a caller would.
 
-import rounds {
-  Day, Insertion, NoRound, NoTrip, Omission, Options, Problem, Round, Stop, Time, Travel,
-}
+import rounds { Day, Insertion, NoRound, NoTrip, Omission, Options, Problem, Stop, Travel }
 import rounds { Trip, TripProblem, Window, max_time, plan, plan_trip }
+import ../planner/model { order_of }
+import ../planner/samples { days_of }
+import ../planner/trip_model { orders_of }
 
 fn two_places(apart: Int) -> Travel { Travel.of([[0, apart], [apart, 0]]) }
 
@@ -14,16 +15,6 @@ fn call(spells: [(Int, Int)]) -> Stop {
 }
 
 fn always_open() -> Stop { call([(0, max_time)]) }
-
-fn days_of(count: Size, allowance: Time) -> List<Day> {
-  List.filled_by(count, day => Day { departure: 1440 * day + 480, allowance })
-}
-
-fn order_of(round: Round) -> List<Size> { round.visits.map(visit => visit.stop) }
-
-fn stops_by_day(trip: Trip) -> List<List<Size>> {
-  trip.days.map(day => day.visits.map(visit => visit.stop))
-}
 
 fn time_out(trip: Trip, days: [Day]) -> Int {
   trip.days.sum(day => day.finishes) - days.sum(day => day.departure)
@@ -125,7 +116,7 @@ test "the one long day is kept for the distant stop that needs it, with no attem
   problem.stops[16].visit_length = 80
   for edit day in problem.days[1..] { day.allowance = 450 }
   trip = plan_trip(problem, Options { attempts: 0 })
-  expect stops_by_day(trip)[0] == [16] and trip.reward == 85
+  expect orders_of(trip)[0] == [16] and trip.reward == 85
 }
 
 test "distant stops get no trip with a day too few" {
@@ -146,23 +137,6 @@ test "free days don't lose a trip, or any of its stops" {
   trip = plan_trip(problem, Options { seed: each(0..8) })
   expect trip.reward == 90
   for j in 0..9 {
-    expect stops_by_day(trip)[2 * j..2 * j + 2] == [[2 * j + 1], [2 * j]]
+    expect orders_of(trip)[2 * j..2 * j + 2] == [[2 * j + 1], [2 * j]]
   }
-}
-
-type Obstacle = closed | too_long | too_far
-
-// This relies on a test's own limit on its work, so it mustn't call `set_time_limit`.
-test "a year's trip is soon refused if a required stop fits on no day" {
-  obstacle = each(Obstacle.all)
-  travel = Travel.measured(501, (from, to) => {
-    is_far = obstacle is :too_far and (from == 1) != (to == 1)
-    if is_far { 300 } else { (from % 40 - to % 40).abs() + (from / 40 - to / 40).abs() }
-  })
-
-  var stops = List.filled_by(500, i => Stop { place: i + 1, reward: 1 + i % 9, visit_length: 30 })
-  stops[0].is_required = true
-  if obstacle is :closed { stops[0].hours = [] }
-  if obstacle is :too_long { stops[0].visit_length = 481 }
-  expect plan_trip(TripProblem { stops, travel, days: days_of(365, 480) }) fails NoTrip.not_found
 }

@@ -4,12 +4,10 @@ import rounds { NoRound, NoTrip, Options, Problem, Round, Trip, TripProblem, pla
 import ../planner/model
 import ../planner/samples { town, town_trip }
 import ../planner/trip_model
-
-const exactly = Options {}
-const by_search = Options { exact_up_to: 0, attempts: 20 }
+import ./planning { by_short_search, exactly }
 
 // Only the time of setting out and the visits' times may differ, and the model says how.
-fn checked_round(problem: Problem, options: Options) -> Round? {
+fn round_leaving_late(problem: Problem, options: Options) -> Round? {
   late = Options { ..options, leave_late: true }
   usual = plan(problem, options) catch NoRound(failure) {
     match failure {
@@ -21,17 +19,17 @@ fn checked_round(problem: Problem, options: Options) -> Round? {
   }
 
   round = plan(problem, late)
-  (sets_out, visits) = model.leaving_late(problem, usual.visits.map(visit => visit.stop))
+  (sets_out, visits) = model.leaving_late(problem, model.order_of(usual))
   expect round == Round { ..usual, sets_out, visits }
   round
 }
 
 test "odd rounds leave late as the model says, whether or not that saves all their waiting" {
-  options = each(exactly, by_search)
+  options = each(exactly, by_short_search)
   var saved_all = 0, saved_some = 0
   for seed in 0..2000 {
     problem = model.odd_problem(seed, seed % 9)
-    round = checked_round(problem, options) else continue
+    round = round_leaving_late(problem, options) else continue
     if round.sets_out == problem.departure { continue }
     if round.visits.all(visit => visit.arrives == visit.begins) {
       saved_all += 1
@@ -44,10 +42,10 @@ test "odd rounds leave late as the model says, whether or not that saves all the
 }
 
 test "a large round leaves late as the model says" (seed: Int) {
-  expect checked_round(town(seed, 30, 6000, true), by_search) is not none
+  expect round_leaving_late(town(seed, 30, 6000, true), by_short_search) is not none
 }
 
-fn checked_trip(problem: TripProblem, options: Options) -> Trip? {
+fn trip_leaving_late(problem: TripProblem, options: Options) -> Trip? {
   late = Options { ..options, leave_late: true }
   var expected = plan_trip(problem, options) catch NoTrip(failure) {
     match failure {
@@ -69,11 +67,11 @@ fn checked_trip(problem: TripProblem, options: Options) -> Trip? {
 }
 
 test "the days of odd trips leave late as the model says" {
-  options = each(exactly, by_search)
+  options = each(exactly, by_short_search)
   var late_days = 0
   for seed in 0..1000 {
     problem = trip_model.odd_problem(seed, seed % 9, 1 + seed % 4)
-    trip = checked_trip(problem, options) else continue
+    trip = trip_leaving_late(problem, options) else continue
     for day, round in trip.days {
       late_days += Int(round.sets_out > problem.days[day].departure)
     }
@@ -83,5 +81,5 @@ test "the days of odd trips leave late as the model says" {
 }
 
 test "a large trip leaves late as the model says" (seed: Int) {
-  expect checked_trip(town_trip(seed, 30, 3, 4000, true), by_search) is not none
+  expect trip_leaving_late(town_trip(seed, 30, 3, 4000, true), by_short_search) is not none
 }

@@ -1,17 +1,11 @@
 // Worked examples of leaving late, written as a caller would. Places 0 to 6 lie along a street.
 
-import rounds { Insertion, Omission, Options, Problem, Stop, Time, Travel, Visit, Window }
-import rounds { Day, Trip, TripProblem, max_time, plan, plan_trip }
+import rounds { Insertion, Omission, Options, Problem, Stop, Time, Visit, Window }
+import rounds { Day, Trip, max_time, plan, plan_trip }
+import ../planner/model { order_of }
+import ../planner/samples { street, street_trip }
 
 const late = Options { leave_late: true }
-
-fn street(stops: [Stop]) -> Problem {
-  Problem {
-    stops,
-    travel: Travel.measured(7, (from, to) => 10 * (from - to).abs()),
-    allowance: 200,
-  }
-}
 
 fn stop_at(place: Size) -> Stop { Stop { place, reward: 5, visit_length: 10 } }
 
@@ -25,7 +19,7 @@ fn times(visits: [Visit]) -> List<(Size, Time, Time, Time)> {
 }
 
 test "a round sets out later by its wait, but only on request" {
-  problem = street([open_at(2, [(60, 200)])])
+  problem = street([open_at(2, [(60, 200)])], 200)
   round = plan(problem, late)
   expect round.sets_out == 40 and times(round.visits) == [(0, 60, 60, 70)] and round.finishes == 90
 
@@ -34,7 +28,7 @@ test "a round sets out later by its wait, but only on request" {
 }
 
 test "the visits before a wait move later too" {
-  problem = Problem { ..street([stop_at(1), open_at(3, [(100, 200)])]), finish: :at_place(4) }
+  problem = Problem { ..street([stop_at(1), open_at(3, [(100, 200)])], 200), finish: :at_place(4) }
   round = plan(problem, late)
   expect round.sets_out == 60 and round.finishes == 120
   expect times(round.visits) == [(0, 70, 70, 80), (1, 100, 100, 110)]
@@ -45,22 +39,22 @@ test "the visits before a wait move later too" {
 
 test "the waits at all of the stops add up" {
   stops = [open_at(1, [(530, 700)]), open_at(3, [(600, 700)])]
-  round = plan(Problem { ..street(stops), departure: 500, finish: :at_last_stop }, late)
+  round = plan(Problem { ..street(stops, 200), departure: 500, finish: :at_last_stop }, late)
   expect round.sets_out == 560 and round.finishes == 610
   expect times(round.visits) == [(0, 570, 570, 580), (1, 600, 600, 610)]
 }
 
 test "a round with no waiting, or no visits, sets out at its departure" {
-  round = plan(Problem { ..street([stop_at(2)]), departure: 500 }, late)
+  round = plan(Problem { ..street([stop_at(2)], 200), departure: 500 }, late)
   expect round.sets_out == 500 and round.finishes == 550
   expect times(round.visits) == [(0, 520, 520, 530)]
 
-  empty = plan(Problem { ..street([]), departure: 500, finish: :at_place(4) }, late)
+  empty = plan(Problem { ..street([], 200), departure: 500, finish: :at_place(4) }, late)
   expect empty.sets_out == 500 and empty.finishes == 540
 }
 
 test "the allowance still counts from the departure" {
-  round = plan(Problem { ..street([open_at(2, [(60, 200)])]), allowance: 80 }, late)
+  round = plan(street([open_at(2, [(60, 200)])], 80), late)
   expect round.visits.is_empty() and round.sets_out == 0 and round.finishes == 0
   insertion = Insertion { position: 0, extra_time: 90, overrun: 10 }
   expect round.omitted == [Omission { stop: 0, detour: 50, insertion }]
@@ -68,7 +62,7 @@ test "the allowance still counts from the departure" {
 
 test "an omitted stop's figures still count from the departure" {
   stops = [open_at(2, [(60, 200)]), Stop { place: 1, reward: 1, visit_length: 60 }]
-  problem = Problem { ..street(stops), allowance: 90 }
+  problem = street(stops, 90)
   round = plan(problem, late)
   expect round.sets_out == 40 and times(round.visits) == [(0, 60, 60, 70)] and round.finishes == 90
 
@@ -78,17 +72,17 @@ test "an omitted stop's figures still count from the departure" {
 }
 
 test "a round from the search leaves late too" {
-  problem = street(List.filled(20, Stop { ..open_at(1, [(50, 500)]), visit_length: 5 }))
+  problem = street(List.filled(20, Stop { ..open_at(1, [(50, 500)]), visit_length: 5 }), 200)
   round = plan(problem, late)
   expect round.sets_out == 40 and round.finishes == 160 and not round.is_exact
   expect round.visits.size == 20 and round.visits[0].begins == 50 and round.visits[19].leaves == 150
-  expect round.visits.map(visit => visit.stop) == plan(problem).visits.map(visit => visit.stop)
+  expect order_of(round) == order_of(plan(problem))
 }
 
 // From the departure, this visits a stop with these hours from 10 to 20, and then waits 60 for the
 // next one.
 fn before_a_wait(hours: [(Time, Time)]) -> Problem {
-  Problem { ..street([open_at(1, hours), open_at(3, [(100, 200)])]), finish: :at_place(4) }
+  Problem { ..street([open_at(1, hours), open_at(3, [(100, 200)])], 200), finish: :at_place(4) }
 }
 
 test "a stop that closes early, or opens again too late, leaves some of the waiting" {
@@ -114,7 +108,7 @@ test "a visit moves to a later window, if the round still finishes at the same t
 
 test "a round can set out as the clock ends" {
   stop = Stop { ..open_at(0, [(max_time, max_time)]), visit_length: 0 }
-  problem = Problem { ..street([stop]), departure: 40, allowance: max_time, finish: :at_place(4) }
+  problem = Problem { ..street([stop], max_time), departure: 40, finish: :at_place(4) }
   round = plan(problem, late)
   expect round.sets_out == max_time and round.finishes == max_time + 40
 }
@@ -124,7 +118,7 @@ fn hours_out(trip: Trip) -> List<(Time, Int)> { trip.days.map(day => (day.sets_o
 test "each day of a trip leaves late by itself" {
   stops = [open_at(2, [(60, 200)]), open_at(1, [(1030, 1100)])]
   days = List.filled_by(3, day => Day { departure: 1000 * day, allowance: 100 })
-  problem = TripProblem { stops, travel: street([]).travel, days }
+  problem = street_trip(stops, days)
   trip = plan_trip(problem, late)
   expect hours_out(trip) == [(40, 90), (1020, 1050), (2000, 2000)]
   expect trip.days.map(day => times(day.visits)) == [[(0, 60, 60, 70)], [(1, 1030, 1030, 1040)], []]
@@ -135,6 +129,6 @@ test "trips are still compared by their time out from the departure" {
   // Day 0 would be out for 30 once it had set out, but for 70 from its departure. Day 1 takes 50.
   stop = open_at(1, [(50, 60), (1000, 1100)])
   days = [Day { allowance: 100 }, Day { departure: 1000, allowance: 100, start: 3 }]
-  trip = plan_trip(TripProblem { stops: [stop], travel: street([]).travel, days }, late)
+  trip = plan_trip(street_trip([stop], days), late)
   expect hours_out(trip) == [(0, 0), (1000, 1050)]
 }

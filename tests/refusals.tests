@@ -5,7 +5,7 @@
 import random
 import rounds { Day, NoRound, NoTrip, Options, Problem, Stop, Travel, TripProblem, Window }
 import rounds { plan, plan_trip }
-import ../planner/samples
+import ../planner/samples { days_of }
 
 const endless = Options { attempts: 1 << 50 }
 
@@ -74,6 +74,20 @@ test "a small one is refused without solving it, and for certain" {
   problem = hopeless(0, 20, 1000)
   expect plan_trip(problem, Options { exact_up_to: 20 }) fails NoTrip.impossible
   expect plan(first_day(problem), Options { exact_up_to: 20 }) fails NoRound.impossible
+}
+
+test "a year's trip is soon refused if a required stop fits on no day" {
+  obstacle = each(Obstacle.never_open, :too_long, :too_far)
+  travel = Travel.measured(501, (from, to) => {
+    is_far = obstacle is :too_far and (from == 1) != (to == 1)
+    if is_far { 300 } else { (from % 40 - to % 40).abs() + (from / 40 - to / 40).abs() }
+  })
+
+  var stops = List.filled_by(500, i => Stop { place: i + 1, reward: 1 + i % 9, visit_length: 30 })
+  stops[0].is_required = true
+  if obstacle is :never_open { stops[0].hours = [] }
+  if obstacle is :too_long { stops[0].visit_length = 481 }
+  expect plan_trip(TripProblem { stops, travel, days: days_of(365, 480) }) fails NoTrip.not_found
 }
 
 test "a stop that's too far on most days is planned on the one that can reach it" {

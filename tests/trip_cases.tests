@@ -1,14 +1,10 @@
 // Worked examples of trips, written as a caller would. Places 0 to 6 lie along a street.
 
-import rounds { Day, DayRound, InvalidDays, NoTrip, Stop, Time, Travel, Trip, TripInsertion }
-import rounds { TripOmission, TripProblem, Window }
+import rounds { Day, DayRound, InvalidDays, NoTrip, Stop, Time, Trip, TripInsertion }
+import rounds { TripOmission, Window, plan_trip }
+import ../planner/samples { day_at, street_trip }
 
-fn plan(stops: [Stop], days: [Day]) -> Trip {
-  travel = Travel.measured(7, (from, to) => 10 * (from - to).abs())
-  rounds.plan_trip(TripProblem { stops, travel, days })
-}
-
-fn day(departure: Time, allowance: Time) -> Day { Day { departure, allowance } }
+fn street_plan(stops: [Stop], days: [Day]) -> Trip { plan_trip(street_trip(stops, days)) }
 
 fn until(closes: Time) -> List<Window> { [Window { opens: 0, closes }] }
 
@@ -24,7 +20,7 @@ fn finishes(trip: Trip) -> List<Int> { trip.days.map(round => round.finishes) }
 test "the richer stop waits for the day on which the other is closed" {
   a = Stop { place: 1, reward: 5, visit_length: 30 }
   b = Stop { place: 2, reward: 4, visit_length: 10, hours: until(100) }
-  trip = plan([a, b], [day(0, 60), day(1000, 60)])
+  trip = street_plan([a, b], [day_at(0, 60), day_at(1000, 60)])
   expect visits(trip.days[0]) == [(1, 20, 30)] and visits(trip.days[1]) == [(0, 1010, 1040)]
   expect finishes(trip) == [50, 1050] and trip.days.map(round => round.reward) == [4, 5]
   expect trip.reward == 9 and trip.omitted.is_empty() and trip.is_exact
@@ -32,29 +28,29 @@ test "the richer stop waits for the day on which the other is closed" {
 
 test "unused allowance doesn't carry over" {
   stop = Stop { place: 3, reward: 1, visit_length: 10 }
-  days = [day(0, 60), day(1000, 60)]
-  trip = plan([stop], days)
+  days = [day_at(0, 60), day_at(1000, 60)]
+  trip = street_plan([stop], days)
   expect trip.days.all(round => round.visits.is_empty()) and finishes(trip) == [0, 1000]
   insertion = TripInsertion { day: 0, position: 0, extra_time: 70, overrun: 10 }
   expect trip.omitted == [TripOmission { stop: 0, detour: 70, insertion }]
-  expect plan([Stop { ..stop, is_required: true }], days) fails NoTrip.impossible
+  expect street_plan([Stop { ..stop, is_required: true }], days) fails NoTrip.impossible
 }
 
 test "of trips that earn the same, the one with the least time out is chosen" {
   a = Stop { place: 1, reward: 1, visit_length: 10, hours: until(100) }
   b = Stop { place: 3, reward: 1, visit_length: 10 }
-  trip = plan([a, b, Stop { ..b, place: 4 }], [day(0, 100), day(1000, 100)])
+  trip = street_plan([a, b, Stop { ..b, place: 4 }], [day_at(0, 100), day_at(1000, 100)])
   expect trip.days.map(stops_on) == [[0], [1, 2]] and finishes(trip) == [30, 1100]
 }
 
 test "each day has its own start and finish" {
   a = Stop { place: 2, reward: 3, visit_length: 20 }
-  trip = plan(
+  trip = street_plan(
     [a, Stop { ..a, place: 6 }],
     [
-      Day { ..day(0, 60), finish: :at_place(4) },
-      Day { ..day(1000, 40), start: 4, finish: :at_last_stop },
-      Day { ..day(2000, 40), start: 4, finish: :at_place(0) },
+      Day { ..day_at(0, 60), finish: :at_place(4) },
+      Day { ..day_at(1000, 40), start: 4, finish: :at_last_stop },
+      Day { ..day_at(2000, 40), start: 4, finish: :at_place(0) },
     ],
   )
 
@@ -65,7 +61,7 @@ test "each day has its own start and finish" {
 test "the best insertion has the least overrun, even if it has more extra time" {
   b = Stop { place: 2, reward: 5, visit_length: 20 }
   a = Stop { ..b, reward: 1, is_required: true, hours: until(100) }
-  trip = plan([a, b], [day(0, 60), day(1000, 50)])
+  trip = street_plan([a, b], [day_at(0, 60), day_at(1000, 50)])
   expect trip.days.map(stops_on) == [[0], []] and trip.days[0].finishes == 60
   insertion = TripInsertion { day: 1, position: 0, extra_time: 60, overrun: 10 }
   expect trip.omitted == [TripOmission { stop: 1, detour: 20, insertion }]
@@ -74,17 +70,20 @@ test "the best insertion has the least overrun, even if it has more extra time" 
 test "an insertion doesn't count if its day would end after the next one departs" {
   stop = Stop { place: 3, reward: 1, visit_length: 10, hours: until(50) }
   insertion = TripInsertion { day: 0, position: 0, extra_time: 70, overrun: 10 }
-  expect plan([stop], [day(0, 60), day(70, 60)]).omitted
+  expect street_plan([stop], [day_at(0, 60), day_at(70, 60)]).omitted
     == [TripOmission { stop: 0, detour: 70, insertion }]
-  expect plan([stop], [day(0, 60), day(69, 60)]).omitted
+  expect street_plan([stop], [day_at(0, 60), day_at(69, 60)]).omitted
     == [TripOmission { stop: 0, detour: 70, insertion: none }]
 }
 
 test "a mistake in the days is refused, naming the day" {
-  expect finishes(plan([], [day(0, 60), day(60, 60)])) == [0, 60]
-  expect plan([], [day(0, 60), day(59, 60)]) fails InvalidDays.departs_too_soon(1)
-  expect plan([], [day(0, 60), Day { ..day(60, 60), start: 7 }]) fails InvalidDays.unknown_start(1)
-  expect plan([], []) fails InvalidDays.no_days
+  expect finishes(street_plan([], [day_at(0, 60), day_at(60, 60)])) == [0, 60]
+  expect street_plan([], [day_at(0, 60), day_at(59, 60)]) fails InvalidDays.departs_too_soon(1)
+  expect street_plan(
+    [],
+    [day_at(0, 60), Day { ..day_at(60, 60), start: 7 }],
+  ) fails InvalidDays.unknown_start(1)
+  expect street_plan([], []) fails InvalidDays.no_days
 }
 
 test "the search keeps the first day for the stops that are only open then" {
@@ -93,7 +92,7 @@ test "the search keeps the first day for the stops that are only open then" {
     if 10 <= stop.reward <= 13 { Stop { ..stop, hours: until(100) } } else { stop }
   })
 
-  trip = plan(stops, [day(0, 100), day(1000, 100), day(2000, 100)])
+  trip = street_plan(stops, [day_at(0, 100), day_at(1000, 100), day_at(2000, 100)])
   expect stops_on(trip.days[0]).map(index => stops[index].reward) == [10, 11, 12, 13]
   expect trip.days.map(round => round.visits.size) == [4, 4, 4]
   expect trip.reward == 166 and not trip.is_exact

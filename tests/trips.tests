@@ -1,20 +1,12 @@
 // Compares `plan_trip` with the slow model, and with `plan`.
 
 import random
-import rounds { Day, NoRound, NoTrip, Options, Stop, Time, Travel, Trip, TripProblem, Window }
+import rounds { Day, NoRound, NoTrip, Options, Stop, Time, Travel, TripProblem, Window }
 import rounds { Problem, max_time, plan, plan_trip }
 import ../planner/model
 import ../planner/samples { day_at, shop, street_trip, town_trip }
 import ../planner/trip_model { check, odd_problem, orders_of }
-
-const exactly = Options {}
-const by_search = Options { exact_up_to: 0, attempts: 300 }
-
-fn checked_trip(problem: TripProblem, options: Options) -> Trip? {
-  trip = plan_trip(problem, options) catch NoTrip(_) { return none }
-  check(problem, trip)
-  trip
-}
+import ./planning { by_search, by_short_search, checked_trip, exactly }
 
 test "a small problem gets the best trip there is" (seed: Int) {
   problem = odd_problem(seed, each(0..=4), each(1..=3))
@@ -77,7 +69,7 @@ test "a trip earns more than planning each day from what the last one left" {
 
 test "a trip of one day gives the same round as planning that day" (seed: Int) {
   problem = each(model.odd_problem(seed, 7), samples.town(seed, 9, 1500, true))
-  options = each(exactly, Options { ..by_search, attempts: 20, seed })
+  options = each(exactly, Options { ..by_short_search, seed })
   Problem { stops, travel, allowance, departure, start, finish } = problem
   one_day = TripProblem { stops, travel, days: [Day { allowance, departure, start, finish }] }
   round = plan(problem, options) catch NoRound(failure) {
@@ -103,7 +95,7 @@ test "a trip of one day gives the same round as planning that day" (seed: Int) {
 
 test "windows that no day could use never change the visits" (seed: Int) {
   problem = odd_problem(seed, 8, 3)
-  options = each(exactly, Options { ..by_search, attempts: 20 })
+  options = each(exactly, by_short_search)
   var cluttered = copy problem, rng = random.new(seed)
   for edit stop in cluttered.stops {
     for _ in 0..20 {
