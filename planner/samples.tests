@@ -1,7 +1,7 @@
 // Problems for the planner's tests.
 
 import random
-import ./problem { Problem, Stop, Time, Travel, Window }
+import ./problem { Problem, Stop, Time, Travel, Window, max_time }
 import ./trip_problem { Day, TripProblem }
 
 // Places 0 to 6 lie along a street, ten minutes apart, as do any further ones that the stops are
@@ -70,3 +70,49 @@ pub fn town_trip(
 
   TripProblem { stops: problem.stops, travel: problem.travel, days }
 }
+
+// Makes every stop required, with a window around the time at which a random order visits it.
+pub fn with_appointments(seed: Int, stop_count: Size, leeway: Int) -> Problem {
+  var problem = town(seed, stop_count, 1, false), rng = random.new(seed)
+  var clock = 0, place = problem.start
+  for edit stop in problem.stops {
+    clock += problem.travel.time(place, stop.place)
+    opens = max(clock - rng.below(leeway), 0)
+    clock += stop.visit_length
+    stop.hours = [Window { opens, closes: clock + rng.below(leeway) }]
+    stop.is_required = true
+    place = stop.place
+  }
+
+  problem.allowance = clock + problem.travel.time(place, problem.start)
+  rng.shuffle(edit problem.stops)
+  problem
+}
+
+// Repeats each stop's hours on the following days.
+pub fn repeat_hours(edit problem: Problem, day_length: Time, day_count: Size) {
+  for edit stop in problem.stops {
+    stop.hours = stop.hours.flat_map(window => List.filled_by(day_count, day => Window {
+      opens: window.opens + day * day_length,
+      closes: window.closes + day * day_length,
+    }))
+  }
+}
+
+pub fn two_places(apart: Int) -> Travel { Travel.of([[0, apart], [apart, 0]]) }
+
+// A required stop at place 1, with the times at which each of its windows opens and closes.
+pub fn call(spells: [(Int, Int)]) -> Stop {
+  hours = spells.map(((opens, closes)) => Window { opens, closes })
+  Stop { place: 1, reward: 5, visit_length: 10, is_required: true, hours }
+}
+
+pub fn open_call() -> Stop { call([(0, max_time)]) }
+
+// Seventeen stops that only fit in the list's order, and have these later hours too.
+pub fn morning_calls(later: [(Int, Int)]) -> Problem {
+  stops = List.filled_by(17, i => call([(10 * i + 30, 10 * i + 70)] + later))
+  Problem { stops, travel: two_places(60), allowance: 480 }
+}
+
+pub fn first_stops(count: Size) -> List<Size> { List.filled_by(count, stop => Size(stop)) }

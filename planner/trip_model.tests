@@ -85,6 +85,10 @@ pub fn orders_of(trip: Trip) -> List<List<Size>> {
   trip.days.map(day => day.visits.map(visit => visit.stop))
 }
 
+pub fn time_out(trip: Trip, days: [Day]) -> Int {
+  trip.days.sum(day => day.finishes) - days.sum(day => day.departure)
+}
+
 // Compares a trip with what the model says of its orders, and of every insertion into them.
 pub fn check(problem: TripProblem, trip: Trip) {
   orders = orders_of(trip)

@@ -8,6 +8,8 @@ pub const exactly = Options {}
 pub const by_search = Options { exact_up_to: 0, attempts: 300 }
 pub const by_short_search = Options { exact_up_to: 0, attempts: 20 }
 
+pub fn few_attempts(seed: Int) -> Options { Options { attempts: each(0, 30), seed } }
+
 // Returns none if there's no round.
 pub fn checked_round(problem: Problem, options: Options) -> Round? {
   round = plan(problem, options) catch NoRound(_) { return none }

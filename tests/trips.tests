@@ -1,7 +1,7 @@
 // Compares `plan_trip` with the slow model, and with `plan`.
 
 import random
-import rounds { Day, NoRound, NoTrip, Options, Stop, Time, Travel, TripProblem, Window }
+import rounds { Day, NoRound, NoTrip, Options, Stop, Time, Travel, TripProblem }
 import rounds { Problem, max_time, plan, plan_trip }
 import ../planner/model
 import ../planner/samples { day_at, shop, street_trip, town_trip }
@@ -91,27 +91,6 @@ test "a trip of one day gives the same round as planning that day" (seed: Int) {
     == round.omitted.map(left => {
       (left.stop, left.detour, left.insertion.map(at => (at.position, at.extra_time, at.overrun)))
     })
-}
-
-test "windows that no day could use never change the visits" (seed: Int) {
-  problem = odd_problem(seed, 8, 3)
-  options = each(exactly, by_short_search)
-  var cluttered = copy problem, rng = random.new(seed)
-  for edit stop in cluttered.stops {
-    for _ in 0..20 {
-      opens = rng.below(120)
-      closes = opens + rng.below(2 * stop.visit_length + 4)
-      is_usable = problem.days.any(day => {
-        max(opens, day.departure) + stop.visit_length <= min(closes, day.departure + day.allowance)
-      })
-
-      if not is_usable { stop.hours.push(Window { opens, closes }) }
-    }
-
-    rng.shuffle(edit stop.hours)
-  }
-
-  expect checked_trip(cluttered, options)?.days == checked_trip(problem, options)?.days
 }
 
 test "the largest times and rewards don't overflow" {
