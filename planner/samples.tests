@@ -34,6 +34,8 @@ pub fn open_between(stop: Stop, opens: Time, closes: Time) -> Stop {
   Stop { ..stop, hours: [Window { opens, closes }] }
 }
 
+pub fn until(closes: Time) -> List<Window> { [Window { opens: 0, closes }] }
+
 // Stops scattered over a square that takes 1,000 to cross, each with one window if `has_hours`.
 pub fn town(seed: Int, stop_count: Size, allowance: Time, has_hours: Bool) -> Problem {
   var rng = random.new(seed)

@@ -1,7 +1,9 @@
-// The options that the tests plan with, and calls that compare their answers with the slow models.
+// The options that the tests plan with, and helpers that plan, check and read an answer.
 
-import rounds { NoRound, NoTrip, Options, Problem, Round, Trip, TripProblem, plan, plan_trip }
+import rounds { Day, DayRound, NoRound, NoTrip, Options, Problem, Round, Stop, Time, Trip }
+import rounds { TripProblem, plan, plan_trip }
 import ../planner/model
+import ../planner/samples { street_trip }
 import ../planner/trip_model
 
 pub const exactly = Options {}
@@ -23,3 +25,14 @@ pub fn checked_trip(problem: TripProblem, options: Options) -> Trip? {
   trip_model.check(problem, trip)
   trip
 }
+
+pub fn street_plan(stops: [Stop], days: [Day]) -> Trip { plan_trip(street_trip(stops, days)) }
+
+// Each visit's stop, and when it begins and ends.
+pub fn times_on(round: DayRound) -> List<(Size, Time, Time)> {
+  round.visits.map(visit => (visit.stop, visit.begins, visit.leaves))
+}
+
+pub fn stops_on(round: DayRound) -> List<Size> { round.visits.map(visit => visit.stop).sorted() }
+
+pub fn finishes_of(trip: Trip) -> List<Int> { trip.days.map(round => round.finishes) }

@@ -1,4 +1,5 @@
-// Compares leaving late with the same plan without it, and with the slow model.
+// Rule 9: leaving late changes only the times. These tests compare it with the same plan without
+// it, and with the slow model.
 
 import rounds { NoRound, NoTrip, Options, Problem, Round, Trip, TripProblem, plan, plan_trip }
 import ../planner/model

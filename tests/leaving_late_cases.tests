@@ -1,4 +1,4 @@
-// Worked examples of leaving late, written as a caller would. Places 0 to 6 lie along a street.
+// Rule 9: worked examples of leaving late. Places 0 to 6 lie along a street.
 
 import rounds { Insertion, Omission, Options, Problem, Stop, Time, Visit, Window }
 import rounds { Day, Trip, max_time, plan, plan_trip }
