@@ -3,6 +3,7 @@
 
 import random
 import rounds { Options, plan, plan_trip }
+import runtime
 import ../planner/samples { repeat_hours, town, town_trip }
 import ../planner/trip_model
 
@@ -34,8 +35,11 @@ test "16 stops over seven days don't take long, even if any of them fit into one
   expect trip.is_exact and trip.omitted.is_empty()
 }
 
+// This takes about 15 billion steps. A test usually gets 60 billion, but only 30 s, which is time
+// for about 45 billion on a fast machine and fewer on a slow one. So this one counts its own.
 test "200 stops over five days don't take long" {
-  set_time_limit(60s)  // A run takes about 10 s, and this limit is what tests its speed.
+  set_time_limit(60s)
   problem = town_trip(0, 200, 5, 2500, each(false, true))
   trip_model.check(problem, plan_trip(problem))
+  expect runtime.read(:test_steps) is some(steps) and steps <= 40_000_000_000
 }
