@@ -1,7 +1,7 @@
 // Rule 12: required stops that can have a day each get a trip, however few the attempts.
 
 import random
-import rounds { NoTrip, Options, Stop, TripProblem, plan_trip }
+import rounds { NoTrip, Options, Stop, Travel, TripProblem, plan_trip }
 import ../planner/model
 import ../planner/samples { days_of, open_call, two_places }
 import ../planner/trip_model { day_alone, orders_of, time_out }
@@ -60,4 +60,18 @@ test "the one long day is kept for the distant stop that needs it, with no attem
 test "distant stops get no trip with a day too few" {
   set_time_limit(120s)
   expect plan_trip(distant_calls(16), Options { seed: each(0..8) }) fails NoTrip.not_found
+}
+
+test "a day that can't go straight to its finish gets the stop on its way, with no attempts" {
+  var problem = distant_calls(17)
+  problem.travel = Travel.measured(4, (from, to) => match (from, to) {
+    (0, 1 | 2) | (1 | 2, 0) | (2, 3) => 200
+    else => if from == to { 0 } else { 999 }
+  })
+
+  problem.stops[0].place = 2
+  problem.days[16].finish = :at_place(3)
+  trip = plan_trip(problem, Options { attempts: 0 })
+  expect trip.days.all(day => day.visits.size == 1) and orders_of(trip)[16] == [0]
+  expect trip.reward == 85 and time_out(trip, problem.days) == 7565
 }

@@ -67,3 +67,12 @@ test "stops with no time to spare get a round in order of closing, and none with
   problem.stops[21].hours[0].closes = 229
   expect plan(problem, options) fails NoRound.not_found
 }
+
+test "a round in order of closing can leave late, with no attempts" {
+  stops = List.filled_by(22, i => call([(100, 10 * i + 110)]))
+  problem = Problem { stops, travel: two_places(10), allowance: 1440 }
+  round = plan(problem, Options { attempts: 0, leave_late: true })
+  expect round.sets_out == 90 and order_of(round) == first_stops(22)
+  expect round.visits.all(visit => visit.arrives == visit.begins)
+  expect round.reward == 110 and round.finishes == 330
+}

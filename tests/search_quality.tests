@@ -1,9 +1,9 @@
 // The search needn't find the best answer, but it should usually find a good one.
 
-import rounds { NoRound, Options, Stop, plan, plan_trip }
+import rounds { NoRound, Options, Problem, Stop, Travel, TripProblem, plan, plan_trip }
 import ../planner/model
-import ../planner/samples { day_at, town_trip, until }
-import ../planner/trip_model
+import ../planner/samples { day_at, days_of, town_trip, until }
+import ../planner/trip_model { time_out }
 import ./planning { by_search, checked_trip, exactly, stops_on, street_plan }
 
 test "the search finds a round in odd problems that have one, and nearly always the best" {
@@ -58,4 +58,26 @@ test "the search keeps the first day for the stops that are only open then" {
   expect trip.days.map(round => round.visits.size) == [4, 4, 4]
   expect trip.reward == 166 and not trip.is_exact
   expect trip.omitted.map(omission => stops[omission.stop].reward) == [2, 3, 4, 5, 6, 7, 8, 9]
+}
+
+// These aren't the best answers. They show when a change alters what the search finds.
+test "each seed finds the same round and trip as before" {
+  seed = each(0..3)
+  options = Options { attempts: 100, seed }
+  travel = Travel.measured(61, (from, to) => {
+    10 * ((from % 8 - to % 8).abs() + (from / 8 - to / 8).abs())
+  })
+
+  stops = List.filled_by(60, i => Stop {
+    place: i + 1,
+    reward: 1 + 7 * i % 23,
+    visit_length: 10 + i % 11,
+  })
+
+  round = plan(Problem { stops, travel, allowance: 480 }, options)
+  expect (round.reward, round.finishes) == [(270, 477), (286, 479), (282, 480)][seed]
+
+  days = days_of(3, 480)
+  trip = plan_trip(TripProblem { stops, travel, days }, options)
+  expect (trip.reward, time_out(trip, days)) == [(675, 1430), (667, 1411), (679, 1402)][seed]
 }

@@ -1,7 +1,8 @@
 // The way through a stop may be quicker than the direct one. A stop that earns nothing is only
 // visited for that.
 
-import rounds { Options, Problem, Stop, Travel, TripProblem, max_time, plan, plan_trip }
+import rounds { NoRound, NoTrip, Options, Problem, Stop, Travel, TripProblem }
+import rounds { max_time, plan, plan_trip }
 import ../planner/model { order_of }
 import ../planner/samples { days_of, open_call, shop }
 import ../planner/trip_model { time_out }
@@ -50,4 +51,20 @@ test "a stop that a shortcut brings within reach isn't too far away" {
   days = days_of(2, 480)
   trip = plan_trip(TripProblem { stops, travel, days })
   expect trip.reward == 85 and time_out(trip, days) == 200
+}
+
+test "one stop can't be the shortcut both ways, but two at its place can" {
+  travel = Travel.of([[0, 10, 999], [10, 0, 10], [999, 10, 0]])
+  optional = Stop { ..open_call(), is_required: false }
+  stops = [Stop { ..open_call(), place: 2 }, optional]
+  days = days_of(2, 480)
+  expect plan(Problem { stops, travel, allowance: 480 }) fails NoRound.impossible
+  expect plan_trip(TripProblem { stops, travel, days }) fails NoTrip.impossible
+
+  many = stops + List.filled(15, Stop { ..optional, place: 0 })
+  expect plan(Problem { stops: many, travel, allowance: 480 }) fails NoRound.not_found
+  expect plan_trip(TripProblem { stops: many, travel, days }) fails NoTrip.not_found
+
+  round = plan(Problem { stops: stops + [optional], travel, allowance: 480 })
+  expect order_of(round)[1] == 0 and round.reward == 15 and round.finishes == 70
 }
