@@ -26,15 +26,16 @@ pub fn good_order(
 
   claim never panics
 
-  // `gather` lifts the allowance, so with later windows it would put awkward stops off until it's
-  // too late.
+  // Rule 10 rests on this: the search never sees a window that can't be used, so none can sway it.
+  // `gather` needs it too. That lifts the allowance, so with later windows it would put awkward
+  // stops off until it's too late.
   narrowed = hours.during_round(problem)
   proof hours.closing_order_stays(problem, narrowed)
   first = try first_route(narrowed, exact_up_to, attempts, seed)
   search.improve(narrowed, first, attempts, seed, _ => false).order
 }
 
-// Any route that has every required stop.
+// Any route that has every required stop. It comes from the first of three ways that works.
 fn first_route(problem: Problem, exact_up_to: StopCount, attempts: Size, seed: Int) -> Route? {
   proved require rules.is_ready(problem)
   claim if result is some(route) { route.is_feasible(problem) }
@@ -44,34 +45,64 @@ fn first_route(problem: Problem, exact_up_to: StopCount, attempts: Size, seed: I
 
   claim never panics
 
+  // This usually gives the quickest route, and so the best start. Its search can miss, though.
+  if required_alone(problem, exact_up_to, attempts, seed) is some(order) {
+    return route_of(problem, order)
+  }
+
+  // Rule 11 rests on this, which needs no search.
+  if closing.route(problem) is some(route) { return route }
+
+  // This searches all of the stops, so it's the slowest. No rule rests on it.
+  order = try through_shortcuts(problem, attempts, seed)
+  route_of(problem, order)
+}
+
+fn route_of(problem: Problem, take order: List<Size>) -> Route {
+  proved require rules.is_ready(problem), rules.is_feasible(problem, order)
+  claim result.is_feasible(problem)
+  claim never panics
+
+  Route.of(problem, order) else panic("an order of the required stops didn't fit")
+}
+
+// Orders the required stops as if there were no others: exactly if they're few, or else by search.
+fn required_alone(
+  problem: Problem,
+  exact_up_to: StopCount,
+  attempts: Size,
+  seed: Int,
+) -> List<Size>? {
+  proved require rules.is_ready(problem)
+  claim if result is some(order) { rules.is_feasible(problem, order) }
+  claim never panics
+
   required = problem.stops_where(stop => stop.is_required)
   alone = Problem { ..problem, stops: items_at(problem.stops, required) }
   proof fewer_stops_are_valid(problem, alone, required)
-  found = if required.size <= exact_up_to {
+  picks = try if required.size <= exact_up_to {
     exact.best_order(alone)
   } else {
     gather(alone, attempts, seed)
   }
 
-  order = match found {
-    some(picks) => {
-      picked = items_at(required, picks)
-      proof picked_stops_are_feasible(problem, alone, required, picks, picked)
-      picked
-    }
-    // This comes second, as what `gather` finds is usually quicker, and so a better start.
-    none if closing.route(problem) is some(route) => return route
-    none if required.size == problem.stops.size => return none
-    // The way through an optional stop may be quicker than the direct one.
-    none => {
-      shortened = with_short_legs(problem)
-      gathered = try gather(shortened, attempts, seed)
-      proof no_shortened_leg_is_taken(problem, shortened, gathered)
-      gathered
-    }
-  }
+  order = items_at(required, picks)
+  proof picked_stops_are_feasible(problem, alone, required, picks, order)
+  order
+}
 
-  Route.of(problem, order) else panic("an order of the required stops didn't fit")
+// Searches with the optional stops too, since the way through one may be quicker than the direct
+// one.
+fn through_shortcuts(problem: Problem, attempts: Size, seed: Int) -> List<Size>? {
+  proved require rules.is_ready(problem)
+  claim if result is some(order) { rules.is_feasible(problem, order) }
+  claim never panics
+
+  if problem.stops.all(stop => stop.is_required) { return none }
+  shortened = with_short_legs(problem)
+  order = try gather(shortened, attempts, seed)
+  proof no_shortened_leg_is_taken(problem, shortened, order)
+  order
 }
 
 internal fn items_at<T: Copy>(items: [T], indexes: [Size]) -> List<T> {

@@ -25,8 +25,9 @@ test "days that are full of required stops are found again" {
 
   expect stops.size > 25
   full = TripProblem { ..problem, stops }
-  orders_found = first_orders(trip_problem.tidied(full), 16, 10_000, 0) else panic("none was found")
-  expect trip_model.outcome(full, orders_found) is not none
+  tidy = trip_problem.tidied(full)
+  found = first_itinerary(tidy, search_days(tidy), 16, 10_000, 0) else panic("none was found")
+  expect trip_model.outcome(full, found.orders()) is not none
 }
 
 test "each day finds its own shortcut to its finish, among many stops that are no use" {

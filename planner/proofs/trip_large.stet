@@ -3,6 +3,15 @@
 
 part of trip_large
 
+// Whether these are the trip's days, with the same required stops, and the same orders that fit.
+spec fn are_days_of(problem: TripProblem, days: [SearchDay]) -> Bool {
+  are_one_trip(days) and days.size == problem.days.size and every day, today in days {
+    hours.is_narrowed(on(problem, day), today.problem) and every order: List<Size> {
+      rules.fits(today.problem, order) == rules.fits(on(problem, day), order)
+    }
+  }
+}
+
 // Whether `relaxed` has room for an empty round, and any round of it that's on time fits the day.
 spec fn is_relaxed(today: Problem, relaxed: Problem) -> Bool {
   rules.is_ready(relaxed)
