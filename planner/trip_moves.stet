@@ -2,42 +2,10 @@
 
 import ./itinerary { Itinerary, SearchDay }
 import ./moves { Candidate, Offers }
-import ./route { Slot }
 import ./rules
+import ./trip_scores { Placing }
 
-// Delay that makes a day late counts this many more times. Any more could overflow.
-const lateness_surcharge = 3
-
-// A slot on one of the days. Its cost is its delay, with any surcharge.
-internal data Placing { day: Size, slot: Slot, cost: Int, adds_lateness: Bool }
-
-internal spec fn Placing.has_room(
-  self,
-  days: [SearchDay],
-  itinerary: Itinerary,
-  stop: Size,
-) -> Bool {
-  @day < days.size == itinerary.routes.size
-    and itinerary.routes[@day].has_room(days[@day].problem, stop, @slot)
-}
-
-fn Placing.of(days: [SearchDay], itinerary: Itinerary, day: Size, slot: Slot) -> Placing {
-  proved require itinerary.is_for(days), day < days.size, slot.delay <= days[day].problem.deadline()
-  claim result.day == day and result.slot == slot and result.cost < Int.max_value()
-  claim never panics
-
-  delay = max(slot.delay, 0)
-  late_part = min(days[day].lateness(itinerary.routes[day].finishes + delay), delay)
-  Placing {
-    day,
-    slot,
-    cost: slot.delay + lateness_surcharge * late_part,
-    adds_lateness: late_part > 0,
-  }
-}
-
-// Looks only at the days that are `among` these. A placing that's on time always comes first, since
-// no surcharge on a few late minutes would match the journey out and back on another day.
+// Looks only at the days that are `among` these.
 internal fn cheapest_placing(
   days: [SearchDay],
   itinerary: Itinerary,
@@ -57,11 +25,7 @@ internal fn cheapest_placing(
   for day in among {
     slot = itinerary.routes[day].cheapest_slot(days[day].problem, stop) else continue
     placing = Placing.of(days, itinerary, day, slot)
-    if cheapest is some(other)
-        and (other.adds_lateness, other.cost) <= (placing.adds_lateness, placing.cost) {
-      continue
-    }
-
+    if cheapest is some(other) and not placing.beats(other) { continue }
     cheapest = placing
   }
 

@@ -6,6 +6,7 @@ import ./moves { Candidate }
 import ./rules
 import ./search { Search, longest_dropped_run, rewarding_stops }
 import ./trip_moves
+import ./trip_scores { Totals }
 
 // Besides the days that it changed, an attempt refills this many others. So its work hardly grows
 // with the number of days.
@@ -14,20 +15,12 @@ const other_day_count = 2
 // Half the time, a stop is brought into the day of one of this many nearest stops.
 const close_neighbor_count = 8
 
-// How time out and lateness count, compared with a round's time. At full weight, the search would
-// give up the last days of a long trip, which take a long time for each visit.
-const time_out_weight = 0.5
-const lateness_weight = 5.0
-
 type TripSearch { days: [SearchDay], every_day: List<Size>, base: Search }
   claim are_one_trip(@days) and identical(@base.problem, @days[0].problem)
   claim every day in @every_day { day < @days.size }
 
 // A stop through which a day's leg at this position is quicker.
 data Shortcut { day: Size, position: Size, stop: Size }
-
-// What an itinerary is judged by, added up over its days.
-data Totals { reward: i128, lateness: i128, time_out: i128, visit_count: i128 }
 
 // Returns the best itinerary that it finds, stopping early if one `is_enough`. The first has to
 // have every required stop, and so will the result.
@@ -73,37 +66,6 @@ fn days_in_use(days: [SearchDay], itinerary: Itinerary) -> Int {
   }
 
   max(min(count, days[0].problem.stops.size), 1)
-}
-
-fn Totals.of(days: [SearchDay], itinerary: Itinerary) -> Totals {
-  proved require itinerary.is_for(days)
-  claim result.are_in_range(days.size)
-  claim never panics
-
-  var totals = Totals { reward: 0, lateness: 0, time_out: 0, visit_count: 0 }
-  for day, route in itinerary.routes {
-    invariant totals.are_in_range(day)
-
-    totals.reward += route.reward
-    totals.lateness += days[day].lateness(route.finishes)
-    totals.time_out += route.finishes - days[day].problem.departure
-    totals.visit_count += route.order.size
-  }
-
-  totals
-}
-
-// Each day adds a 64-bit number to each total.
-spec fn Totals.are_in_range(self, day_count: Int) -> Bool {
-  most = day_count * (1 << 63)
-  -most <= @reward <= most
-    and 0 <= @lateness <= most
-    and -most <= @time_out <= most
-    and 0 <= @visit_count <= most
-}
-
-fn Totals.beats(self, other: Totals) -> Bool {
-  (@reward, other.lateness, other.time_out) > (other.reward, @lateness, @time_out)
 }
 
 // Dropping a stop can make room for another, which can in turn make some shortcut needless.
@@ -391,8 +353,6 @@ fn TripSearch.accepts(edit self, current: Itinerary, next: Itinerary, elapsed: F
   // If free days counted here, each would make time seem dearer, until no visit was worth its time.
   busy_days = current.routes.count(route => not route.order.is_empty())
   time_per_stop = F64(before.time_out + 1) / F64(before.visit_count + max(busy_days, 1))
-  saved = time_out_weight * F64(before.time_out - after.time_out)
-    + lateness_weight * F64(before.lateness - after.lateness)
-
+  saved = after.time_saved_since(before)
   @base.accepts_change(F64(after.reward - before.reward), saved, time_per_stop, elapsed)
 }
