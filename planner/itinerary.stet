@@ -110,6 +110,11 @@ internal fn Itinerary.day_with(self, stop: Size) -> Size? { @day_of.get(stop) el
 
 internal fn Itinerary.has(self, stop: Size) -> Bool { @day_with(stop) is not none }
 
+// How many days have a visit. The others are free.
+internal fn Itinerary.busy_day_count(self) -> Size {
+  @routes.count(route => not route.order.is_empty())
+}
+
 internal fn Itinerary.set_route(edit self, day: Size, take route: Route) {
   proved require day < @routes.size
   proved require every stop in route.order {

@@ -39,7 +39,7 @@ pub fn good_orders(
 
   days = search_days(problem)
   first = try first_itinerary(problem, days, exact_up_to, attempts, seed)
-  trip_search.improve(days, first, attempts, seed, _ => false).orders()
+  trip_search.seek_rewards(days, first, attempts, seed).orders()
 }
 
 // Rule 10 rests on this: the search only sees the windows that a day could use, so no other can
@@ -55,6 +55,7 @@ fn search_days(problem: TripProblem) -> List<SearchDay> {
 fn search_day(today: Problem) -> SearchDay {
   proved require rules.is_ready(today)
   claim rules.is_ready(result.problem) and hours.is_narrowed(today, result.problem)
+  claim result.due is none
   claim every order: List<Size> {
     rules.fits(result.problem, order) == rules.fits(today, order)
   }
@@ -154,13 +155,13 @@ fn gather(problem: TripProblem, attempts: Size, seed: Int) -> List<List<Size>>? 
   empty = Itinerary.of(days, List.filled(days.size, List<Size>()))
     else panic("one journey took more than max_time")
 
-  best = trip_search.improve(days, empty, attempts, seed, found => is_gathered(problem, found))
+  best = trip_search.gather(days, empty, attempts, seed, found => is_gathered(problem, found))
   if is_gathered(problem, best) { best.orders() } else { none }
 }
 
 fn gathering_day(today: Problem) -> SearchDay {
   proved require rules.is_ready(today)
-  claim is_relaxed(today, result.problem)
+  claim is_relaxed(today, result.problem) and result.due is not none
   claim never panics
 
   relaxed = large.relaxed_for_gathering(hours.during_round(today))

@@ -7,6 +7,7 @@ import ./rules
 import ./search { Search, longest_dropped_run, rewarding_stops }
 import ./trip_moves
 import ./trip_scores { Totals }
+import ./trip_shortcuts
 
 // Besides the days that it changed, an attempt refills this many others. So its work hardly grows
 // with the number of days.
@@ -15,16 +16,44 @@ const other_day_count = 2
 // Half the time, a stop is brought into the day of one of this many nearest stops.
 const close_neighbor_count = 8
 
-type TripSearch { days: [SearchDay], every_day: List<Size>, base: Search }
+type Stage = gathering | seeking_rewards
+
+type TripSearch { stage: Stage, days: [SearchDay], every_day: List<Size>, base: Search }
   claim are_one_trip(@days) and identical(@base.problem, @days[0].problem)
   claim every day in @every_day { day < @days.size }
 
-// A stop through which a day's leg at this position is quicker.
-data Shortcut { day: Size, position: Size, stop: Size }
+// Fits in the required stops, and stops early once an itinerary `is_gathered`. On these days, those
+// stops are optional and earn the only rewards, and the allowance is lifted. So a day can be late.
+internal fn gather(
+  days: [SearchDay],
+  first: Itinerary,
+  attempts: Size,
+  seed: Int,
+  is_gathered: fn(Itinerary) -> Bool,
+) -> Itinerary {
+  proved require first.is_feasible(days), every day in days { day.due is not none }
+  claim result.is_feasible(days)
 
-// Returns the best itinerary that it finds, stopping early if one `is_enough`. The first has to
-// have every required stop, and so will the result.
-internal fn improve(
+  improve(:gathering, days, first, attempts, seed, is_gathered)
+}
+
+// Earns what it can on the real days, none of which can be late. The first itinerary has to have
+// every required stop, and so will the result.
+internal fn seek_rewards(
+  days: [SearchDay],
+  first: Itinerary,
+  attempts: Size,
+  seed: Int,
+) -> Itinerary {
+  proved require first.is_feasible(days), every day in days { day.due is none }
+  claim result.is_feasible(days)
+
+  improve(:seeking_rewards, days, first, attempts, seed, _ => false)
+}
+
+// Returns the best itinerary that it finds, stopping early if one `is_enough`.
+fn improve(
+  stage: Stage,
   days: [SearchDay],
   first: Itinerary,
   attempts: Size,
@@ -36,11 +65,12 @@ internal fn improve(
 
   if days[0].problem.stops.is_empty() { return first }
   every_day = List.filled_by(days.size, day => Size(day))
-  var search = TripSearch { days, every_day, base: Search.new(days[0].problem, seed) }, best = first
+  var search = TripSearch { stage, days, every_day, base: Search.new(days[0].problem, seed) }
+  var best = first
   search.top_up(edit best)
 
   // Each day that's in use gets as many attempts as a round would.
-  day_count = days_in_use(days, best)
+  day_count = search.days_in_use(best)
   var current = best
   for attempt in 0..attempts {
     if is_enough(best) { break }
@@ -55,17 +85,15 @@ internal fn improve(
   best
 }
 
-// While the required stops are being fitted in, any day may be needed, up to one for each stop.
-fn days_in_use(days: [SearchDay], itinerary: Itinerary) -> Int {
-  proved require itinerary.routes.size == days.size, days.size > 0
+fn TripSearch.days_in_use(self, itinerary: Itinerary) -> Int {
   claim never panics
 
-  var count = 0
-  for day, route in itinerary.routes {
-    if days[day].due is not none or not route.order.is_empty() { count += 1 }
+  count = match @stage {
+    :gathering => @days.size  // Any day may be needed, up to one for each stop.
+    :seeking_rewards => itinerary.busy_day_count()
   }
 
-  max(min(count, days[0].problem.stops.size), 1)
+  max(min(count, @base.problem.stops.size), 1)
 }
 
 // Dropping a stop can make room for another, which can in turn make some shortcut needless.
@@ -218,7 +246,8 @@ fn TripSearch.disturb(
   claim itinerary.is_for(@days) and if result is some(focus) { focus < @base.problem.stops.size }
   claim never panics
 
-  if @find_shortcut(itinerary) is some(shortcut) {
+  if @stage is :gathering
+      and trip_shortcuts.find(@days, itinerary, edit @base.rng) is some(shortcut) {
     return if shortcut.take_on(@days, edit itinerary) { shortcut.stop } else { none }
   }
 
@@ -301,47 +330,6 @@ fn days_that_reach(
   })
 }
 
-// Now and then, looks for a stop through which one leg of a late day is quicker. Several days may
-// need one each, and exchanges at random would seldom hit on them all.
-fn TripSearch.find_shortcut(edit self, itinerary: Itinerary) -> Shortcut? {
-  proved require itinerary.is_for(@days)
-  claim if result is some(shortcut) {
-    shortcut.day < @days.size and shortcut.stop < @base.problem.stops.size
-  }
-
-  claim never panics
-
-  day = try @base.rng.choice(
-    @every_day.filter(day => @days[day].lateness(itinerary.routes[day].finishes) > 0)
-  )
-  if not @base.rng.chance(0.3) { return none }
-  route = itinerary.routes[day]
-  position = @base.rng.below(route.legs.size)
-  var shortcuts = List<Size>()
-  for stop in 0..@days[day].problem.stops.size {
-    if route.has(stop) { continue }
-    slot = route.slot_at(@days[day].problem, stop, position) else continue
-    if slot.delay < 0 { shortcuts.push(stop) }
-  }
-
-  Shortcut { day, position, stop: try @base.rng.choice(shortcuts) }
-}
-
-// Moves the stop onto the leg that it shortens. Its cheapest slot won't do, since that may only
-// lead to a longer wait. Returns false if the day that had it can't do without it.
-fn Shortcut.take_on(self, days: [SearchDay], edit itinerary: Itinerary) -> Bool {
-  proved require itinerary.is_for(days), @day < days.size, @stop < days[0].problem.stops.size
-  claim itinerary.is_for(days)
-  claim never panics
-
-  if not itinerary.drop(days, [@stop]) { return false }
-  route = itinerary.routes[@day]
-  if @position > route.order.size { return false }
-  slot = route.slot_at(days[@day].problem, @stop, @position) else return false
-  itinerary.insert(days, @stop, @day, slot)
-  true
-}
-
 // `elapsed` runs from 0 to 1 over the search.
 fn TripSearch.accepts(edit self, current: Itinerary, next: Itinerary, elapsed: F64) -> Bool {
   proved require current.is_for(@days), next.is_for(@days)
@@ -351,7 +339,7 @@ fn TripSearch.accepts(edit self, current: Itinerary, next: Itinerary, elapsed: F
   after = Totals.of(@days, next)
 
   // If free days counted here, each would make time seem dearer, until no visit was worth its time.
-  busy_days = current.routes.count(route => not route.order.is_empty())
+  busy_days = current.busy_day_count()
   time_per_stop = F64(before.time_out + 1) / F64(before.visit_count + max(busy_days, 1))
   saved = after.time_saved_since(before)
   @base.accepts_change(F64(after.reward - before.reward), saved, time_per_stop, elapsed)

@@ -7,7 +7,7 @@ fn searched(problem: TripProblem, attempts: Size) -> Outcome {
   tidy = trip_problem.tidied(problem)
   days = List.filled_by(tidy.days.size, day => SearchDay { problem: tidy.on(day) })
   empty = Itinerary.of(days, days.map(_ => List<Size>())) else panic("staying put fits")
-  orders = improve(days, empty, attempts, 0, _ => false).orders()
+  orders = seek_rewards(days, empty, attempts, 0).orders()
   trip_model.outcome(problem, orders) else panic("the search keeps the limits")
 }
 

@@ -6,9 +6,11 @@ part of trip_large
 // Whether these are the trip's days, with the same required stops, and the same orders that fit.
 spec fn are_days_of(problem: TripProblem, days: [SearchDay]) -> Bool {
   are_one_trip(days) and days.size == problem.days.size and every day, today in days {
-    hours.is_narrowed(on(problem, day), today.problem) and every order: List<Size> {
-      rules.fits(today.problem, order) == rules.fits(on(problem, day), order)
-    }
+    today.due is none
+      and hours.is_narrowed(on(problem, day), today.problem)
+      and every order: List<Size> {
+        rules.fits(today.problem, order) == rules.fits(on(problem, day), order)
+      }
   }
 }
 
