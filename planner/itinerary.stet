@@ -110,7 +110,9 @@ internal fn Itinerary.day_with(self, stop: Size) -> Size? { @day_of.get(stop) el
 
 internal fn Itinerary.has(self, stop: Size) -> Bool { @day_with(stop) is not none }
 
-// How many days have a visit. The others are free.
+// A day is free if it has no visits, and otherwise it's busy.
+internal fn Itinerary.has_free_day(self) -> Bool { @routes.any(route => route.order.is_empty()) }
+
 internal fn Itinerary.busy_day_count(self) -> Size {
   @routes.count(route => not route.order.is_empty())
 }

@@ -13,6 +13,16 @@ const neighbor_count = 20
 const stranger_count = 20
 internal const longest_dropped_run = 15
 
+// The share of attempts that bring in an omitted stop. The others pick a visited one.
+internal const newcomer_chance = 0.3
+
+// Which stops are dropped along with the one that's picked: the visits that follow it, the stops
+// nearest to it, or some from all over the route.
+type Drop = run | neighbors | scattered
+
+// Each entry is equally likely.
+const drop_odds: List<Drop> = [:run, :run, :neighbors, :neighbors, :scattered]
+
 // The loss that's typically accepted in the first attempt and the last, in stops' worth of reward.
 const first_tolerance = 4.0
 const last_tolerance = 0.08
@@ -169,17 +179,18 @@ fn Search.disturb(edit self, route: Route, omitted: [Size]) -> (Route, Size)? {
   claim if result is some((changed, _)) { changed.is_for(@problem) }
   claim never panics
 
-  if (route.order.is_empty() or @rng.chance(0.3)) and @rng.choice(omitted) is some(newcomer) {
+  if (route.order.is_empty() or @rng.chance(newcomer_chance))
+      and @rng.choice(omitted) is some(newcomer) {
     return (try moves.exchange(@problem, route, newcomer), newcomer)
   }
 
   position = @rng.below(route.order.size)
   focus = route.order[position]
   count = @rng.between(1, min(longest_dropped_run, route.order.size))
-  dropped = match @rng.below(5) {
-    0 | 1 => copy route.order[position..].first_items(count)
-    2 | 3 => [focus] + @neighbors[focus].first_items(count)
-    else => [focus] + @rng.sample(route.order, count / 2)
+  dropped = match drop_odds[@rng.below(drop_odds.size)] {
+    :run => copy route.order[position..].first_items(count)
+    :neighbors => [focus] + @neighbors[focus].first_items(count)
+    :scattered => [focus] + @rng.sample(route.order, count / 2)
   }
 
   (try route.without(@problem, dropped), focus)

@@ -1,10 +1,12 @@
 // Improves an itinerary as search.stet does a route. An attempt may drop stops from several days,
 // and refills those together, so stops move to the days that suit them.
 
+part trip_changes
+
 import ./itinerary { Itinerary, SearchDay, are_one_trip }
 import ./moves { Candidate }
 import ./rules
-import ./search { Search, longest_dropped_run, rewarding_stops }
+import ./search { Search, longest_dropped_run, newcomer_chance, rewarding_stops }
 import ./trip_moves
 import ./trip_scores { Totals }
 import ./trip_shortcuts
@@ -12,9 +14,6 @@ import ./trip_shortcuts
 // Besides the days that it changed, an attempt refills this many others. So its work hardly grows
 // with the number of days.
 const other_day_count = 2
-
-// Half the time, a stop is brought into the day of one of this many nearest stops.
-const close_neighbor_count = 8
 
 type Stage = gathering | seeking_rewards
 
@@ -194,7 +193,7 @@ fn TripSearch.refill(
 }
 
 // The days that have changed, and a few others at random. Free days can crowd out the ones that
-// suit a dropped stop, so if it's closed on all those others, it gets one more, on which it's open.
+// suit a dropped stop, so a trip that has any may get one more.
 fn TripSearch.days_to_refill(
   edit self,
   current: Itinerary,
@@ -208,126 +207,36 @@ fn TripSearch.days_to_refill(
   var among = @every_day.filter(day => next.routes[day].order != current.routes[day].order)
   others = @base.rng.sample(@every_day, other_day_count)
   for day in others { among.push_unique(day) }
-  if current.routes.all(route => not route.order.is_empty()) { return among }
-
-  stranded = dropped.filter(stop => {
-    not next.has(stop) and not others.any(day => @days[day].is_open(stop))
-  })
-
-  if @base.rng.choice(stranded) is some(stop) {
-    open = @days_open(stop).filter(day => not among.has(day))
-    if @base.rng.choice(open) is some(day) { among.push(day) }
+  if current.has_free_day()
+      and @stranded_stop(next, dropped, others) is some(stop)
+      and @another_open_day(stop, among) is some(day) {
+    among.push(day)
   }
 
   among
 }
 
-fn TripSearch.days_open(self, stop: Size) -> List<Size> {
-  proved require stop < @base.problem.stops.size
-  claim every day in result { day < @days.size }
+// One of the dropped stops that's still left out, and is closed on all of the `others`.
+fn TripSearch.stranded_stop(edit self, next: Itinerary, dropped: [Size], others: [Size]) -> Size? {
+  proved require rules.are_stops(@base.problem, dropped), every day in others { day < @days.size }
+  claim if result is some(stop) { stop < @base.problem.stops.size }
   claim never panics
 
-  @every_day.filter(day => @days[day].is_open(stop))
-}
-
-// Picks a stop, and brings it in, moves it, or drops it along with some others. Returns that stop,
-// or none if the attempt has failed.
-fn TripSearch.disturb(
-  edit self,
-  edit itinerary: Itinerary,
-  visited: [Size],
-  omitted: [Size],
-) -> Size? {
-  proved require itinerary.is_for(@days), rules.are_stops(@base.problem, visited)
-  proved require every stop in omitted {
-    stop < @base.problem.stops.size and not itinerary.has(stop)
-  }
-
-  claim itinerary.is_for(@days) and if result is some(focus) { focus < @base.problem.stops.size }
-  claim never panics
-
-  if @stage is :gathering
-      and trip_shortcuts.find(@days, itinerary, edit @base.rng) is some(shortcut) {
-    return if shortcut.take_on(@days, edit itinerary) { shortcut.stop } else { none }
-  }
-
-  if (visited.is_empty() or @base.rng.chance(0.3)) and @base.rng.choice(omitted) is some(newcomer) {
-    return @bring_in(edit itinerary, newcomer)
-  }
-
-  focus = try @base.rng.choice(visited)
-  if @base.rng.chance(0.1) {
-    return if itinerary.drop(@days, [focus]) { @bring_in(edit itinerary, focus) } else { none }
-  }
-
-  count = @base.rng.between(1, min(longest_dropped_run, visited.size))
-  dropped = match @base.rng.below(5) {
-    0 => run_from(itinerary, focus, count)
-    1 => {
-      // Two days that pass close to each other can trade these runs.
-      nearby = @base.neighbors[focus].filter(stop => {
-        itinerary.has(stop) and itinerary.day_with(stop) != itinerary.day_with(focus)
-      })
-
-      other = try (@base.rng.choice(nearby) else @base.rng.choice(visited))
-      run_from(itinerary, focus, count / 2 + 1) + run_from(itinerary, other, count / 2 + 1)
-    }
-    2 | 3 => [focus] + @base.neighbors[focus].first_items(count)
-    else => [focus] + @base.rng.sample(visited, count / 2)
-  }
-
-  if itinerary.drop(@days, dropped) { focus } else { none }
-}
-
-// A stop's visit and those that follow it on its day, up to `count` in all.
-fn run_from(itinerary: Itinerary, stop: Size, count: Size) -> List<Size> {
-  claim never panics
-
-  day = itinerary.day_with(stop) else return []
-  order = itinerary.routes[day].order
-  position = order.find(stop) else panic("a stop is on its day")
-  copy order[position..].first_items(count)
-}
-
-// Exchanges a stop into a day that could reach it while it's open, and returns that stop.
-fn TripSearch.bring_in(edit self, edit itinerary: Itinerary, newcomer: Size) -> Size? {
-  proved require itinerary.is_for(@days),
-    newcomer < @base.problem.stops.size,
-    not itinerary.has(newcomer)
-  claim itinerary.is_for(@days) and (result is none or result == newcomer)
-  claim never panics
-
-  choices = if @base.rng.chance(0.5) {
-    days_with(itinerary, @base.neighbors[newcomer].first_items(close_neighbor_count))
-  } else {
-    copy @every_day
-  }
-
-  day = try @base.rng.choice(days_that_reach(@days, itinerary, newcomer, choices))
-  if trip_moves.exchange(@days, edit itinerary, day, newcomer) { newcomer } else { none }
-}
-
-// A day is listed once for each of the stops that it has.
-fn days_with(itinerary: Itinerary, stops: [Size]) -> List<Size> {
-  claim every day in result { day < itinerary.routes.size }
-
-  stops.filter_map(stop => itinerary.day_with(stop))
-}
-
-fn days_that_reach(
-  days: [SearchDay],
-  itinerary: Itinerary,
-  stop: Size,
-  among: [Size],
-) -> List<Size> {
-  proved require itinerary.is_for(days), stop < days[0].problem.stops.size
-  proved require every day in among { day < days.size }
-  claim every day in result { day < days.size }
-  claim never panics
-
-  among.filter(day => {
-    itinerary.routes[day].legs.any(leg => leg.from.visit(days[day].problem, stop) is not none)
+  stranded = dropped.filter(stop => {
+    not next.has(stop) and not others.any(day => @days[day].is_open(stop))
   })
+
+  @base.rng.choice(stranded)
+}
+
+// One of the days on which a stop is open, apart from those `among` these.
+fn TripSearch.another_open_day(edit self, stop: Size, among: [Size]) -> Size? {
+  proved require stop < @base.problem.stops.size
+  claim if result is some(day) { day < @days.size }
+  claim never panics
+
+  open = @every_day.filter(day => @days[day].is_open(stop) and not among.has(day))
+  @base.rng.choice(open)
 }
 
 // `elapsed` runs from 0 to 1 over the search.
