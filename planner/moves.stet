@@ -12,6 +12,7 @@ internal data Candidate { stop: Size, weight: F64 }
 internal data Offer { candidate: Size, delay: Int, worth: F64 }
 
 // Inserts candidates while they fit, those with the most weight for their delay first.
+// `trip_moves.fill` does the same over several days, and says why it's separate.
 internal fn fill(problem: Problem, edit route: Route, candidates: [Candidate]) {
   proved require every candidate in candidates { candidate.stop < problem.stops.size }
   proved require route.is_feasible(problem)

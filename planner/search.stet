@@ -149,19 +149,7 @@ fn Search.vary(edit self, route: Route) -> Route? {
   omitted = route.omitted()
   var (next, focus) = try @disturb(route, omitted)
   dropped = route.order.filter(stop => not next.has(stop))
-
-  var missing = @required.filter(stop => not next.has(stop))
-  prove missing.all_distinct(stop => stop)
-  spec in_order = missing
-  @rng.shuffle(edit missing)
-  proof permutation_distinct(missing, in_order, stop => stop)
-  for done, stop in missing {
-    invariant next.is_for(@problem)
-    invariant every index in missing[done..] { not next.order.has(index) }
-    invariant every index in @required { next.order.has(index) or missing[done..].has(index) }
-
-    next.insert(@problem, stop, try next.cheapest_slot(@problem, stop))
-  }
+  if not @restore_required(edit next) { return none }
 
   candidates = @candidates(focus, dropped, omitted)
   moves.fill(@problem, edit next, candidates)
@@ -170,6 +158,43 @@ fn Search.vary(edit self, route: Route) -> Route? {
   moves.untangle(@problem, edit next, @neighbors)
   if next.finishes < filled_until { moves.fill(@problem, edit next, candidates) }
   next
+}
+
+// Returns false if one of them fits nowhere.
+fn Search.restore_required(edit self, edit route: Route) -> Bool {
+  proved require route.is_for(@problem)
+  claim if result { route.is_feasible(@problem) }
+  claim never panics
+
+  missing = @missing_required(stop => route.has(stop))
+  for done, stop in missing {
+    invariant route.is_for(@problem)
+    invariant every index in missing[done..] { not route.order.has(index) }
+    invariant every index in @required { route.order.has(index) or missing[done..].has(index) }
+
+    slot = route.cheapest_slot(@problem, stop) else return false
+    route.insert(@problem, stop, slot)
+  }
+
+  true
+}
+
+// The required stops that aren't visited, in a random order. A round and a trip each put them back
+// in a loop of their own, since one edits a route and the other has to choose a day too.
+internal fn Search.missing_required(edit self, is_visited: fn(Size) -> Bool) -> List<Size> {
+  claim rules.has_no_repeats(result)
+  claim every stop: Size {
+    result.has(stop) == (@required.has(stop) and not is_visited(stop))
+  }
+
+  claim never panics
+
+  var missing = @required.filter(stop => not is_visited(stop))
+  prove missing.all_distinct(stop => stop)
+  spec in_order = missing
+  @rng.shuffle(edit missing)
+  proof permutation_distinct(missing, in_order, stop => stop)
+  missing
 }
 
 // Picks a stop, and either brings it in or drops it along with some others. Returns that stop too.

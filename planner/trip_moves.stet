@@ -34,6 +34,10 @@ internal fn cheapest_placing(
 
 // Inserts candidates while they fit on the days `among` these, those with the most weight for their
 // cost first. The days compete for each one, so none of them gets first pick.
+//
+// This has the same steps as `moves.fill`, and shares its `Offers`. The loops stay apart because
+// most of the search's time is spent in them: a round would be slower as an itinerary of one day,
+// and each loop's proof is about its own type.
 internal fn fill(
   days: [SearchDay],
   edit itinerary: Itinerary,

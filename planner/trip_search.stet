@@ -148,12 +148,7 @@ fn TripSearch.restore_required(edit self, edit itinerary: Itinerary) -> Bool {
   claim if result { itinerary.is_feasible(@days) }
   claim never panics
 
-  var missing = @base.required.filter(stop => not itinerary.has(stop))
-  prove missing.all_distinct(stop => stop)
-  spec in_order = missing
-  @base.rng.shuffle(edit missing)
-  proof permutation_distinct(missing, in_order, stop => stop)
-  prove rules.has_no_repeats(missing)
+  missing = @base.missing_required(stop => itinerary.has(stop))
   for done, stop in missing {
     invariant itinerary.is_for(@days)
     invariant every index in missing[done..] { not itinerary.has(index) }
