@@ -1,7 +1,23 @@
-// Why no sum of rewards overflows in a valid problem. None of this is compiled.
+// Adds up rewards, and shows why no such sum overflows in a valid problem.
 
 import ./problem { Problem, Stop }
 import ./rules
+
+internal fn total(problem: Problem, order: [Size]) -> Int {
+  proved require rules.rewards_add_up(problem),
+    rules.has_no_repeats(order),
+    rules.are_stops(problem, order)
+  claim result == rules.reward_of(problem, order)
+  claim never panics
+
+  prove every done in 0..=order.size {
+    Int.min_value() <= rules.reward_of(problem, order[..done]) <= Int.max_value()
+  } by {
+    stay_in_range(problem, order[..done])
+  }
+
+  order.sum(index => problem.stops[index].reward)
+}
 
 internal spec fn gains(stops: [Stop]) -> Int { stops.sum(stop => max(stop.reward, 0)) }
 

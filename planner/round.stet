@@ -1,7 +1,7 @@
 // Turns the order that a solver proposes into a finished round. Every round is made here.
 
 import ./omission { Omission }
-import ./problem { Problem, Time }
+import ./problem { Problem, Stop, Time }
 import ./rewards
 import ./rules
 import ./timetable { Timetable, Visit }
@@ -44,13 +44,7 @@ pub fn complete(problem: Problem, proposal: [Size], is_exact: Bool) -> Round {
       order.insert(position, stop)
       proof rules.no_more_visits_than_stops(problem, order)
     } else {
-      prove every done in 0..=order.size {
-        Int.min_value() <= rules.reward_of(problem, order[..done]) <= Int.max_value()
-      } by {
-        rewards.stay_in_range(problem, order[..done])
-      }
-
-      reward = order.sum(index => problem.stops[index].reward)
+      reward = rewards.total(problem, order)
       prove rules.leaves_no_room(problem, order)
       return Round {
         sets_out: timetable.sets_out,
@@ -89,10 +83,13 @@ fn first_to_insert(problem: Problem, omitted: [Omission]) -> (Size, Size)? {
 
   for omission in omitted {
     insertion = omission.insertion else continue
-    if insertion.overrun == 0 and problem.stops[omission.stop].reward > 0 {
+    if must_be_inserted(problem.stops[omission.stop], insertion.overrun) {
       return (omission.stop, insertion.position)
     }
   }
 
   none
 }
+
+// Rule 5: a stop with a positive reward can't be left out if it fits.
+internal fn must_be_inserted(stop: Stop, overrun: Int) -> Bool { overrun == 0 and stop.reward > 0 }

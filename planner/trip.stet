@@ -3,6 +3,7 @@
 
 import ./problem { Time }
 import ./rewards
+import ./round { must_be_inserted }
 import ./rules
 import ./timetable { Timetable, Visit }
 import ./trip_omission { TripInsertion, TripOmission }
@@ -94,18 +95,11 @@ fn round_on(problem: TripProblem, day: Size, order: [Size]) -> DayRound {
 
   today = problem.on(day)
   timetable = Timetable.of(today, order) else panic("a feasible order broke the opening hours")
-  prove every done in 0..=order.size {
-    Int.min_value() <= rules.reward_of(today, order[..done]) <= Int.max_value()
-  } by {
-    rewards.stay_in_range(today, order[..done])
-  }
-
-  reward = order.sum(index => today.stops[index].reward)
   DayRound {
     sets_out: timetable.sets_out,
     visits: timetable.visits,
     finishes: timetable.finishes,
-    reward,
+    reward: rewards.total(today, order),
   }
 }
 
@@ -130,13 +124,14 @@ fn total_reward(problem: TripProblem, orders: [List<Size>], days: [DayRound]) ->
   total
 }
 
-// A rewarding stop that fits, and where.
+// A rewarding stop that fits, and where. This can't be round.stet's loop, since a trip's omissions
+// are a public type of their own.
 fn first_to_insert(problem: TripProblem, omitted: [TripOmission]) -> (Size, TripInsertion)? {
   proved require every omission in omitted { omission.stop < problem.stops.size }
 
   for omission in omitted {
     insertion = omission.insertion else continue
-    if insertion.overrun == 0 and problem.stops[omission.stop].reward > 0 {
+    if must_be_inserted(problem.stops[omission.stop], insertion.overrun) {
       return (omission.stop, insertion)
     }
   }
