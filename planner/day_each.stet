@@ -3,6 +3,7 @@
 
 part proofs/day_each
 
+import ./indexes { indexes_where }
 import ./matching { Node }
 import ./problem { Problem }
 import ./rules
@@ -61,12 +62,6 @@ fn nodes_of(problem: TripProblem) -> List<Node> {
   })
 
   stop_nodes + day_nodes
-}
-
-fn indexes_where(count: Size, passes: fn(Size) -> Bool) -> List<Size> {
-  claim every index: Size { result.has(index) == (index < count and passes(index)) }
-
-  List.filled_by(count, index => Size(index)).filter(index => passes(index))
 }
 
 fn Choices.of(today: Problem) -> Choices {

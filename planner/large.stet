@@ -5,6 +5,7 @@ part proofs/large
 import ./closing
 import ./exact
 import ./hours
+import ./indexes { items_at }
 import ./problem { Problem, Stop, Travel, max_time }
 import ./route { Route }
 import ./rules
@@ -103,13 +104,6 @@ fn through_shortcuts(problem: Problem, attempts: Size, seed: Int) -> List<Size>?
   order = try gather(shortened, attempts, seed)
   proof no_shortened_leg_is_taken(problem, shortened, order)
   order
-}
-
-internal fn items_at<T: Copy>(items: [T], indexes: [Size]) -> List<T> {
-  proved require every index in indexes { index < items.size }
-  claim never panics
-
-  indexes.map(index => items[index])
 }
 
 // Searches with a reward for just the required stops. The allowance is lifted, so that a route

@@ -1,5 +1,6 @@
 // What a caller asks for: the stops, the travel times between places, and the allowance.
 
+import ./indexes { indexes_where }
 import ./rules
 
 // Several times of this size can be added up in 64 bits.
@@ -153,7 +154,7 @@ internal fn Problem.stops_where(self, passes: fn(Stop) -> Bool) -> List<Size> {
     if passes(stop) { result.has(index) }
   }
 
-  List.filled_by(@stops.size, index => Size(index)).filter(index => passes(@stops[index]))
+  indexes_where(@stops.size, index => passes(@stops[index]))
 }
 
 // The time from the last place that's visited to where the round ends.

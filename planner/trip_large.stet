@@ -6,8 +6,9 @@ part proofs/trip_large
 import ./closing
 import ./day_each
 import ./hours
+import ./indexes { items_at }
 import ./itinerary { Itinerary, SearchDay, are_one_trip }
-import ./large { items_at }
+import ./large
 import ./problem { Problem }
 import ./rules
 import ./subset { StopCount }
