@@ -40,7 +40,7 @@ pub fn best_order(problem: Problem) -> List<Size>? {
       is_matched(best, rules.reward_of(problem, order), rules.finish_time(problem, order))
     }
   } by {
-    no_order_does_better(times, problem, best, order)
+    subset.order_matches_subset(problem, order)
   }
 
   ending = try best
@@ -184,43 +184,22 @@ fn Table.progress(self, problem: Problem, visited: Subset, last: Member?) -> Pro
 
 // Of endings that tie, the first wins, so a stop that brings nothing is left out.
 fn Table.best_ending(self, problem: Problem) -> Ending? {
-  proved require @is_for(problem)
+  proved require @is_solved(problem)
   claim if result is some(ending) { @allows(problem, ending) }
-  claim every visited in 0..1 << @stop_count { @has_no_better(problem, visited, result) }
+  claim every visited in 0..1 << @stop_count { has_no_better(problem, visited, result) }
 
   var best: Ending? = none
   for visited in 0..1 << @stop_count {
+    invariant if best is some(ending) { @allows(problem, ending) }
+    invariant every done in 0..visited { has_no_better(problem, done, best) }
+
     reward = subset.reward_of(problem, visited) else continue
-    if visited == 0 {
-      finishes = set_out(problem).finish(problem)
-      keep_better(edit best, problem, Ending { visited, last: none, reward, finishes })
-    }
-
-    for last in 0..@stop_count {
-      invariant if best is some(ending) { @allows(problem, ending) }
-      invariant every done in 0..visited { @has_no_better(problem, done, best) }
-      invariant is_matched(best, reward, @finish_from(problem, visited, none))
-      invariant every done in 0..last {
-        is_matched(best, reward, @finish_from(problem, visited, done))
-      }
-
-      finishes = @progress(problem, visited, last)?.finish(problem) else continue
-      keep_better(edit best, problem, Ending { visited, last, reward, finishes })
-    }
+    (last, finishes) = @quickest_ending(problem, visited) else continue
+    if best is some(other) and (other.reward, -other.finishes) >= (reward, -finishes) { continue }
+    best = Ending { visited, last, reward, finishes }
   }
 
   best
-}
-
-fn keep_better(edit best: Ending?, problem: Problem, ending: Ending) {
-  proved require ending.finishes >= 0, (best?.finishes else 0) >= 0
-
-  if ending.finishes > problem.deadline() { return }
-  if best is some(other) and (other.reward, -other.finishes) >= (ending.reward, -ending.finishes) {
-    return
-  }
-
-  best = ending
 }
 
 fn Table.least_time(self, problem: Problem, visited: Subset) -> Time? {

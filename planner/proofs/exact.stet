@@ -173,15 +173,10 @@ proof fn way_goes_on(
 // Whether an ending's figures are the table's, and keep the allowance and the required stops.
 spec fn Table.allows(self, problem: Problem, ending: Ending) -> Bool {
   @has_state(ending.visited, ending.last)
-    and @finish_from(problem, ending.visited, ending.last) == ending.finishes
+    and @end_from(problem, ending.visited, ending.last) == ending.finishes
+    and ending.finishes <= problem.deadline()
+    and subset.has_required(problem, ending.visited)
     and ending.reward == subset.earnings(problem, ending.visited, problem.stops.size)
-}
-
-// When the round ends if it goes straight on from a state, or none if that breaks a rule.
-spec fn Table.finish_from(self, problem: Problem, visited: Int, last: Int?) -> Int? {
-  from = try @state(problem, visited, last)
-  time = from.time + rules.journey_to_finish(problem, from.place)
-  if time <= problem.deadline() and subset.has_required(problem, visited) { time } else { none }
 }
 
 // Whether the table has taken in each visit that could follow a state.
@@ -265,22 +260,14 @@ spec fn is_matched(best: Ending?, reward: Int, finishes: Int?) -> Bool {
   }
 }
 
-spec fn Table.has_no_better(self, problem: Problem, visited: Int, best: Ending?) -> Bool {
+// Whether `best` is at least as good as each round of this subset, if that has the required stops.
+spec fn has_no_better(problem: Problem, visited: Int, best: Ending?) -> Bool {
   reward = subset.earnings(problem, visited, problem.stops.size)
-  is_matched(best, reward, @finish_from(problem, visited, none)) and every last in 0..@stop_count {
-    is_matched(best, reward, @finish_from(problem, visited, last))
+  every order: List<Size> {
+    if subset.has_required(problem, visited) and is_round_of(problem, order, visited) {
+      is_matched(best, reward, rules.finish_time(problem, order))
+    }
   }
-}
-
-proof fn no_order_does_better(times: Table, problem: Problem, best: Ending?, order: [Size]) {
-  require times.stop_count == problem.stops.size,
-    times.is_settled_below(problem, 1 << times.stop_count)
-  require every visited in 0..1 << times.stop_count { times.has_no_better(problem, visited, best) }
-  require rules.is_feasible(problem, order)
-  claim is_matched(best, rules.reward_of(problem, order), rules.finish_time(problem, order))
-
-  no_order_is_sooner(times, problem, order)
-  subset.order_matches_subset(problem, order)
 }
 
 spec fn Table.is_solved(self, problem: Problem) -> Bool {
