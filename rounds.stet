@@ -64,8 +64,10 @@ pub data Options {
   leave_late: Bool = false,
 }
 
-// There's no round that visits the required stops and reaches the finish in time. That's certain if
-// it's `impossible`. If it's `not_found`, the search gave up, and more attempts might find one.
+// No round was found that visits the required stops and reaches the finish in time. A small
+// problem's answer is `impossible`, as it's certain that there is none. A large one's is always
+// `not_found`, whether the search gave up or a required stop was ruled out before any search. More
+// attempts can only help in the first case.
 pub type NoRound = impossible | not_found
 
 pub NoRound is Shown {
@@ -139,8 +141,8 @@ pub fn plan(problem: Problem, options: Options = Options {}) -> Round fails Inva
   planned
 }
 
-// There's no trip that visits the required stops and reaches each day's finish in time. As with
-// `NoRound`, that's only certain if it's `impossible`.
+// No trip was found that visits the required stops and reaches each day's finish in time. The two
+// cases mean what `NoRound`'s do.
 pub type NoTrip = impossible | not_found
 
 pub NoTrip is Shown {

@@ -44,7 +44,7 @@ pub fn spoils_trip(problem: TripProblem) -> Bool {
     }
 
     least = (copy at_best) else Reach.instant(today)
-    if not unreached.any(stop => least.has_room_for(today, stop)) { continue }
+    if not unreached.any(stop => least.has_usable_window(today, stop)) { continue }
     unreached = out_of_reach(today, unreached)
     if at_best is none and not unreached.is_empty() { at_best = Reach.at_any_time(today) }
   }
@@ -59,5 +59,5 @@ fn out_of_reach(problem: Problem, stops: [Size]) -> List<Size> {
   claim never panics
 
   least = Reach.of(problem)
-  stops.filter(stop => not least.has_room_for(problem, stop))
+  stops.filter(stop => not least.has_usable_window(problem, stop))
 }

@@ -49,7 +49,7 @@ pub fn during_round(problem: Problem) -> Problem {
   stops = List.filled_by(problem.stops.size, index => {
     stop = problem.stops[index]
     hours = stop.hours.filter(window => {
-      reach.has_room(problem, stop, window, least.there[index], least.onward[index])
+      reach.is_usable(problem, stop, window, least.there[index], least.onward[index])
     })
 
     Stop { ..stop, hours }

@@ -138,7 +138,7 @@ internal fn Itinerary.set_route(edit self, day: Size, take route: Route) {
 
 internal fn Itinerary.insert(edit self, days: [SearchDay], stop: Size, day: Size, slot: Slot) {
   proved require @is_for(days), day < days.size, stop < @day_of.size, not @has(stop)
-  proved require @routes[day].has_room(days[day].problem, stop, slot)
+  proved require @routes[day].can_insert(days[day].problem, stop, slot)
   claim @is_for(days) and @omitted_count() < (old self).omitted_count()
   claim @routes[day].order.size == (old @routes)[day].order.size + 1
   claim every other: Size { @has(other) == (other == stop or (old self).has(other)) }

@@ -42,21 +42,21 @@ internal fn Reach.instant(problem: Problem) -> Reach {
 }
 
 // Whether any of a stop's windows has room for a visit.
-internal fn Reach.has_room_for(self, problem: Problem, index: Size) -> Bool {
+internal fn Reach.has_usable_window(self, problem: Problem, index: Size) -> Bool {
   proved require @is_for(problem), index < problem.stops.size
   claim if not result { is_in_no_round(problem, index) }
 
   stop = problem.stops[index]
-  fits = stop.hours.any(window => has_room(problem, stop, window, @there[index], @onward[index]))
+  fits = stop.hours.any(window => is_usable(problem, stop, window, @there[index], @onward[index]))
   prove if not fits { is_in_no_round(problem, index) } by {
-    no_room_means_no_visit(self, problem, index)
+    unusable_windows_allow_no_visit(self, problem, index)
   }
 
   fits
 }
 
 // Whether a window has room for a visit, after the way there and before the way onward.
-internal fn has_room(
+internal fn is_usable(
   problem: Problem,
   stop: Stop,
   window: Window,

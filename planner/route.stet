@@ -41,7 +41,7 @@ internal spec fn Route.is_feasible(self, problem: Problem) -> Bool {
   @is_for(problem) and rules.has_required_stops(problem, @order)
 }
 
-internal spec fn Route.has_room(self, problem: Problem, stop: Size, slot: Slot) -> Bool {
+internal spec fn Route.can_insert(self, problem: Problem, stop: Size, slot: Slot) -> Bool {
   slot.position <= @order.size and rules.fits(problem, rules.inserted(@order, slot.position, stop))
 }
 
@@ -156,7 +156,7 @@ internal fn Route.time_to(self, problem: Problem, from: Size, position: Size) ->
 internal fn Route.slot_at(self, problem: Problem, stop: Size, position: Size) -> Slot? {
   proved require @is_for(problem), stop < problem.stops.size, position <= @order.size
   claim if result is some(slot) {
-    @has_room(problem, stop, slot) and slot.delay <= problem.deadline()
+    @can_insert(problem, stop, slot) and slot.delay <= problem.deadline()
   }
 
   leg = @legs[position]
@@ -174,7 +174,7 @@ internal fn Route.slot_at(self, problem: Problem, stop: Size, position: Size) ->
 internal fn Route.cheapest_slot(self, problem: Problem, stop: Size) -> Slot? {
   proved require @is_for(problem), stop < problem.stops.size
   claim if result is some(slot) {
-    @has_room(problem, stop, slot) and slot.delay <= problem.deadline()
+    @can_insert(problem, stop, slot) and slot.delay <= problem.deadline()
   }
 
   var cheapest: Slot? = none
@@ -189,7 +189,7 @@ internal fn Route.cheapest_slot(self, problem: Problem, stop: Size) -> Slot? {
 
 internal fn Route.insert(edit self, problem: Problem, stop: Size, slot: Slot) {
   require not @has(stop)
-  proved require @is_for(problem), stop < problem.stops.size, @has_room(problem, stop, slot)
+  proved require @is_for(problem), stop < problem.stops.size, @can_insert(problem, stop, slot)
   claim never panics
   claim @is_for(problem) and @order == rules.inserted(old @order, slot.position, stop)
   claim @order.has(stop) and every other in old @order { @order.has(other) }

@@ -16,7 +16,7 @@ internal fn cheapest_placing(
     stop < days[0].problem.stops.size,
     every day in among { day < days.size }
   claim if result is some(placing) {
-    placing.has_room(days, itinerary, stop) and placing.cost < Int.max_value()
+    placing.suits(days, itinerary, stop) and placing.cost < Int.max_value()
   }
 
   claim never panics

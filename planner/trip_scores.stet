@@ -25,14 +25,9 @@ const time_out_weight = 0.5
 // A slot on one of the days. Its cost is its delay, with any surcharge.
 internal data Placing { day: Size, slot: Slot, cost: Int, adds_lateness: Bool }
 
-internal spec fn Placing.has_room(
-  self,
-  days: [SearchDay],
-  itinerary: Itinerary,
-  stop: Size,
-) -> Bool {
+internal spec fn Placing.suits(self, days: [SearchDay], itinerary: Itinerary, stop: Size) -> Bool {
   @day < days.size == itinerary.routes.size
-    and itinerary.routes[@day].has_room(days[@day].problem, stop, @slot)
+    and itinerary.routes[@day].can_insert(days[@day].problem, stop, @slot)
 }
 
 internal fn Placing.of(days: [SearchDay], itinerary: Itinerary, day: Size, slot: Slot) -> Placing {

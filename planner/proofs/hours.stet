@@ -30,7 +30,7 @@ proof fn narrowing_never_saves_time(problem: Problem, narrowed: Problem, order: 
 spec fn keeps_usable_windows(problem: Problem, narrowed: Problem, least: Reach) -> Bool {
   least.is_for(problem) and is_narrowed(problem, narrowed) and every index, stop in problem.stops {
     every window in stop.hours {
-      if reach.has_room(problem, stop, window, least.there[index], least.onward[index]) {
+      if reach.is_usable(problem, stop, window, least.there[index], least.onward[index]) {
         narrowed.stops[index].hours.has(window)
       }
     }

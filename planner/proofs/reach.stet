@@ -110,10 +110,10 @@ proof fn none_leaves_later(reach: Reach, problem: Problem, order: [Size], positi
   }
 }
 
-proof fn no_room_means_no_visit(reach: Reach, problem: Problem, stop: Size) {
+proof fn unusable_windows_allow_no_visit(reach: Reach, problem: Problem, stop: Size) {
   require reach.is_for(problem), stop < problem.stops.size
   require every window in problem.stops[stop].hours {
-    not has_room(problem, problem.stops[stop], window, reach.there[stop], reach.onward[stop])
+    not is_usable(problem, problem.stops[stop], window, reach.there[stop], reach.onward[stop])
   }
 
   claim every order: List<Size> {
