@@ -33,14 +33,6 @@ internal fn Reach.at_any_time(problem: Problem) -> Reach {
   Reach.of(Problem { ..problem, stops, departure: 0, allowance: max_time })
 }
 
-// As if travel took no time.
-internal fn Reach.instant(problem: Problem) -> Reach {
-  claim result.is_for(problem)
-
-  times: List<Time> = List.filled(problem.stops.size, 0)
-  Reach { there: times, onward: times }
-}
-
 // Whether any of a stop's windows has room for a visit.
 internal fn Reach.has_usable_window(self, problem: Problem, index: Size) -> Bool {
   proved require @is_for(problem), index < problem.stops.size
@@ -50,6 +42,21 @@ internal fn Reach.has_usable_window(self, problem: Problem, index: Size) -> Bool
   fits = stop.hours.any(window => is_usable(problem, stop, window, @there[index], @onward[index]))
   prove if not fits { is_in_no_round(problem, index) } by {
     unusable_windows_allow_no_visit(self, problem, index)
+  }
+
+  fits
+}
+
+// Whether any of a stop's windows would have room for a visit if travel took no time.
+internal fn is_open_long_enough(problem: Problem, index: Size) -> Bool {
+  proved require index < problem.stops.size
+  claim if not result { is_in_no_round(problem, index) }
+
+  stop = problem.stops[index]
+  fits = stop.hours.any(window => is_usable(problem, stop, window, 0, 0))
+  prove if not fits { is_in_no_round(problem, index) } by {
+    spec zeros: List<Time> = List.filled(problem.stops.size, 0)
+    unusable_windows_allow_no_visit(Reach { there: zeros, onward: zeros }, problem, index)
   }
 
   fits

@@ -49,8 +49,8 @@ pub spec fn is_impossible(problem: Problem) -> Bool {
 }
 
 // Rule 11: whether the order has just the required stops, by closing time and then by index. Each
-// has one closing time, as a stop with one window does, or one that's always open. With
-// several, the order could change as the planner drops the windows that can't be used.
+// has one closing time, as a stop with one window does, or one that's always open. With several,
+// the order could change as the planner drops the windows that can't be used.
 //
 // A lone required stop has only one order, so it may have any hours. Rule 12 needs that for a trip
 // of one day, which is planned as a round.
