@@ -157,7 +157,16 @@ fn gather(problem: TripProblem, attempts: Size, seed: Int) -> List<List<Size>>? 
     else panic("one journey took more than max_time")
 
   best = trip_search.gather(days, empty, attempts, seed, found => is_gathered(problem, found))
-  if is_gathered(problem, best) { best.orders() } else { none }
+  if not is_gathered(problem, best) { return none }
+
+  // A route that's on time fits its real day.
+  orders = best.orders()
+  prove every day, order in orders { rules.fits(on(problem, day), order) } by {
+    prove is_relaxed(on(problem, day), days[day].problem)
+    prove rules.finish_time(days[day].problem, order) == best.routes[day].finishes
+  }
+
+  orders
 }
 
 fn gathering_day(today: Problem) -> SearchDay {
