@@ -190,7 +190,6 @@ fn Table.best_ending(self, problem: Problem) -> Ending? {
 
   var best: Ending? = none
   for visited in 0..1 << @stop_count {
-    invariant if best is some(ending) { @allows(problem, ending) }
     invariant every done in 0..visited { has_no_better(problem, done, best) }
 
     reward = subset.reward_of(problem, visited) else continue

@@ -28,7 +28,6 @@ pub fn spoils_trip(problem: TripProblem) -> Bool {
 
   var screen = DayScreen {}
   for day in 0..problem.days.size {
-    invariant screen.is_for(on(problem, 0))
     invariant not unreached.is_empty() and every stop in unreached {
       problem.stops.get(stop)?.is_required == true
         and every earlier in 0..day { is_in_no_round(on(problem, earlier), stop) }

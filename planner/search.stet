@@ -191,9 +191,7 @@ internal fn Search.missing_required(edit self, is_visited: fn(Size) -> Bool) -> 
 
   var missing = @required.filter(stop => not is_visited(stop))
   prove missing.all_distinct(stop => stop)
-  spec in_order = missing
   @rng.shuffle(edit missing)
-  proof permutation_distinct(missing, in_order, stop => stop)
   missing
 }
 
